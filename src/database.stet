@@ -1,0 +1,27 @@
+// The tables.
+import server/db
+
+pub type Migrations {}
+
+// At startup the server runs any of these that it hasn't run before. To change a table, add a step
+// at the end, and never edit one that has run.
+pub Migrations is db.Schema {
+  steps = [
+    db.app_id("105e788f7beb63a4"),
+    db.step(
+      "create_tire",
+      """
+        create table tire (
+          id bigserial primary key,
+          size text not null,
+          brand text not null,
+          tread_mm numeric(4, 1) not null check (tread_mm between 0 and 200),
+          load_index integer not null check (load_index between 0 and 279),
+          date_code text not null check (date_code ~ '^(0[1-9]|[1-4][0-9]|5[0-3])[0-9][0-9]$'),
+          rack text not null,
+          for_partners boolean not null default false);
+        create index tire_by_size on tire (size, id)
+        """,
+    ),
+  ]
+}
