@@ -1,21 +1,47 @@
 // Who is calling, and which rows they may reach. A statement can only name a table through one of
 // these functions.
-import keys
+import error
+import json { Json }
 import sql
 import server/auth
 import server/http { Staff }
+import server/members_sql
 import server/row_ids
 import server/tables
+import server/verbs
 
-pub const staff_role = 1
+// ## Callers
 
-pub fn sign_in(request: http.SignInRequest, admin_token: keys.Key) -> auth.SignIn<Text> {
-  proof = auth.verify_key("ADMIN_TOKEN", request.bearer(), admin_token) catch e {
-    return auth.key_unavailable(e)
-  }
+pub const accounts = members_sql.Accounts {}
 
-  auth.by_proof_lookup(proof, _ => :found("admin", staff_role))
+// The library knows a role by its rank. Both of these count as `Staff`.
+pub table Role | rank: Int {
+  counter      | 1
+  dealer       | 2
 }
+
+pub Role is Json
+
+pub fn Role.of_rank(rank: Int) -> Role {
+  if rank >= Role.dealer.rank { :dealer } else { :counter }
+}
+
+pub check Dealer { pub readonly staff: Staff<Text> }
+
+pub Dealer is verbs.Caller<Text> {
+  checks = ["dealer"]
+
+  fn admit(take by: Staff<Text>, _given: (), edit _tx: verbs.NoDatabase) -> Dealer {
+    if Role.of_rank(by.role) != :dealer { fail error.forbidden() }
+    Dealer { staff: by }
+  }
+}
+
+pub fn sign_in(request: http.SignInRequest) -> auth.SignIn<Text> {
+  members_sql.identify_caller(request, accounts)
+}
+
+// ## Tables
 
 pub type Tires {}
 Tires is tables.Shared { name = "tire" }

@@ -1,5 +1,8 @@
 // The tables.
 import server/db
+import server/idempotency_sql
+import server/members_sql
+import server/session_sql
 
 pub type Migrations {}
 
@@ -23,5 +26,8 @@ pub Migrations is db.Schema {
         create index tire_by_size on tire (size, id)
         """,
     ),
+    idempotency_sql.create_table,
+    members_sql.create_table,
+    session_sql.create_table,
   ]
 }

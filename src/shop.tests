@@ -1,0 +1,28 @@
+// Helpers for tests that run the real server beside an empty database, on a simulated network. The
+// clock starts on 2027-03-01.
+import json
+import server/db { Schema }
+import server/scenarios { Reply, TestClient, anonymous, as_user }
+import server/test_db
+import ./database
+import ./main
+
+pub fn with_server(scene: fn()) {
+  settings = ["DEALER_NAME=dealer", "DEALER_PASSWORD={password_of("dealer")}"]
+  test_db.run(main.main, database.Migrations.steps, settings: settings, scene)
+}
+
+pub fn password_of(name: Str) -> Text { "{name} has a long password" }
+
+pub fn login_body(name: Str, password: Str) -> Text {
+  json.object().put("name", name).put("password", password).finish()
+}
+
+pub fn logged_in(name: Str) -> TestClient {
+  as_user(name).with_login(anonymous().post("/login", login_body(name, password_of(name))))
+}
+
+pub fn hire(dealer: TestClient, name: Str) -> TestClient {
+  expect dealer.post("/staff", login_body(name, password_of(name))).status() == 201
+  logged_in(name)
+}
