@@ -14,9 +14,11 @@ import ./access { Role }
 import ./database
 import ./search
 import ./staff
+import ./stock
 
 fn add_routes(edit router: http.Router<Text>) {
   staff.add_routes(edit router)
+  stock.add_routes(edit router)
   search.add_routes(edit router)
   router.health("/healthz", () => true)
 }

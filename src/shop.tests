@@ -26,3 +26,25 @@ pub fn hire(dealer: TestClient, name: Str) -> TestClient {
   expect dealer.post("/staff", login_body(name, password_of(name))).status() == 201
   logged_in(name)
 }
+
+pub type Hundredths = Decimal(2)
+
+// A tire as a client would send it, so any field may be wrong.
+pub data NewTire {
+  size: Text = "225/45R17",
+  brand: Text = "Nokian",
+  tread_mm: Hundredths = 6.5,
+  load_index: Int = 94,
+  date_code: Text = "2324",
+  rack: Text = "A1",
+}
+
+pub NewTire is json.Json
+
+pub fn post_tire(staff: TestClient, new: NewTire = NewTire {}) -> Reply {
+  staff.post("/tires", json.encode(new))
+}
+
+pub fn stock_tire(staff: TestClient, new: NewTire = NewTire {}) -> Int {
+  post_tire(staff, new).int_at("id")
+}

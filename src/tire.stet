@@ -1,6 +1,7 @@
 // A tire, and the values that describe one.
 import json { Json }
 import sql { Row }
+import time
 import server/row_ids { Id }
 import ./access { Tires }
 
@@ -68,4 +69,11 @@ pub DateCode is FromText {
     digits = try Int.of(try text.to_u64())
     DateCode { year: 2000 + digits % 100, week: try Week.of(digits / 100) }
   }
+}
+
+// Makers number their weeks in different ways, so a week may begin up to six days earlier than
+// counting from January 1 would have it.
+pub fn DateCode.is_after(self, today: time.Date) -> Bool {
+  earliest_day = 1 + (@week - 1) * 7 - 6
+  (@year, earliest_day) > (today.year, today.day_of_year())
 }

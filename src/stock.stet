@@ -1,0 +1,60 @@
+// Staff add tires to the stock, correct them, and remove those that are sold or scrapped.
+import error
+import json { Json }
+import sql { Row }
+import time
+import server/db { Tx }
+import server/http { Created, Staff }
+import server/row
+import server/verbs { Verbs }
+import ./access
+import ./tire { DateCode, Label, LoadIndex, Tire, TireSize, Tread }
+
+pub fn add_routes(edit router: http.Router<Text>) {
+  router.change("POST /tires", add_tire)
+  router.change("PATCH /tires/:id", correct_tire)
+  router.change("DELETE /tires/:id", remove_tire)
+}
+
+// What any of the staff may set. It mustn't have `for_partners`, which is the dealer's to decide.
+data Details is Json, Row {
+  size: TireSize,
+  brand: Label,
+  tread_mm: Tread,
+  load_index: LoadIndex,
+  date_code: DateCode,
+  rack: Label,
+}
+
+data Editable is Row { id: Int, details: Details }
+
+// A slip such as 0342 for 0324 would otherwise pass for the newest tire in stock.
+fn refuse_future(edit tx: Tx, code: DateCode) {
+  now = row.required(tx.one<Moment>("select now()"))
+  if code.is_after(time.date(now)) {
+    fail error.bad_request("That date code is in the future.", code: "future_date_code")
+  }
+}
+
+fn add_tire(staff: Staff<Text>, edit tx: Tx, new: Details) -> Created<Tire> {
+  refuse_future(edit tx, new.date_code)
+  Created(row.required(tx.execute_one<Tire>("""
+    insert into {access.all_tires(staff)} (size, brand, tread_mm, load_index, date_code, rack)
+    values ({new.size}, {new.brand}, {new.tread_mm}, {new.load_index}, {new.date_code}, {new.rack})
+    returning *
+    """)))
+}
+
+fn correct_tire(staff: Staff<Text>, edit tx: Tx, id: Int, patch: http.Patch<Details>) -> Tire {
+  tires = access.all_tires(staff)
+  before = error.found(tx.find<Editable>(tires, id))
+  details = patch.applied_to(before.details)
+  refuse_future(edit tx, details.date_code)
+  tx.save(tires, before, Editable { id, details })
+  row.required(tx.find<Tire>(tires, id))
+}
+
+// If two people sell one tire, the second gets 404.
+fn remove_tire(staff: Staff<Text>, edit tx: Tx, id: Int) {
+  tx.must_change("delete from {access.all_tires(staff)} where id = {id}")
+}

@@ -1,0 +1,85 @@
+import tasks
+import server/scenarios { kill, start }
+import ./shop { NewTire, hire, logged_in, post_tire, stock_tire, with_server }
+
+with scenarios
+
+test "a tire is added, corrected and removed" {
+  with_server(() => {
+    ann = hire(logged_in("dealer"), "ann")
+    added = post_tire(ann, NewTire { size: "225/45 r17", date_code: "0324" })
+    expect added.status() == 201
+    expect added.body
+      == `{"id":1,"size":"225/45R17","brand":"Nokian","tread_mm":6.5,`
+        + `"load_index":94,"date_code":"0324","rack":"A1","for_partners":false}`
+
+    kill()
+    start([])
+    expect ann.get("/tires/1").body == added.body
+
+    corrected = ann.patch("/tires/1", `{"tread_mm":5.9,"rack":"B2"}`)
+    expect corrected.body == added.body.replace("6.5", "5.9").replace("A1", "B2")
+    expect ann.patch("/tires/1", "\{}").body == corrected.body
+
+    expect ann.delete("/tires/1").status() == 204
+    expect ann.get("/tires/1").status() == 404
+    expect ann.patch("/tires/1", `{"rack":"C3"}`).status() == 404
+  })
+}
+
+test "a tire that can't exist is refused" {
+  with_server(() => {
+    dealer = logged_in("dealer")
+    impossible: List<NewTire> = [
+      NewTire { size: "round" },
+      NewTire { brand: " " },
+      NewTire { brand: "a\0b" },
+      NewTire { rack: "A".repeat(101) },
+      NewTire { tread_mm: -0.1 },
+      NewTire { tread_mm: 6.55 },
+      NewTire { tread_mm: 200.1 },
+      NewTire { load_index: 280 },
+      NewTire { date_code: "5424" },
+      NewTire { date_code: "1127" },
+      NewTire { date_code: "0342" },
+    ]
+
+    for new in impossible { expect post_tire(dealer, new).status() == 400 }
+
+    id = stock_tire(dealer, NewTire { date_code: "1027" })
+    for patch in [`{"date_code":"0128"}`, `{"tread_mm":-1}`, `{"brand":null}`, `{"id":9}`] {
+      expect dealer.patch("/tires/{id}", patch).status() == 400
+    }
+
+    expect dealer.get("/tires").int_at("items.size") == 1
+  })
+}
+
+test "when two people sell a tire at once, only one succeeds" {
+  with_server(() => {
+    dealer = logged_in("dealer")
+    (sellers, id) = ([hire(dealer, "ann"), hire(dealer, "bo")], stock_tire(dealer))
+    statuses = tasks.map_index(2, i => sellers[i].delete("/tires/{id}").status())
+    expect statuses.sorted() == [204, 404]
+  })
+}
+
+test "two corrections at once are both kept" {
+  with_server(() => {
+    dealer = logged_in("dealer")
+    (id, patches) = (stock_tire(dealer), [`{"rack":"B2"}`, `{"tread_mm":4}`])
+    expect tasks.map_index(2, i => dealer.patch("/tires/{id}", patches[i]).status()) == [200, 200]
+    saved = dealer.get("/tires/{id}")
+    expect saved.text_at("rack") == "B2" and saved.json_at("tread_mm") == "4.0"
+  })
+}
+
+// A second row would let one real tire be proposed as its own match.
+test "a retry doesn't add a tire twice, even if a reply is lost" {
+  with_server(() => {
+    dealer = logged_in("dealer").with_header("idempotency-key", "k")
+    _ = simulate(only: [:lost_reply], () => post_tire(dealer))
+    expect post_tire(dealer).status() == 201
+    expect dealer.get("/tires").int_at("items.size") == 1
+  })
+}
