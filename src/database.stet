@@ -29,5 +29,16 @@ pub Migrations is db.Schema {
     idempotency_sql.create_table,
     members_sql.create_table,
     session_sql.create_table,
+    // search.stet compares by these. The date's key is a number such as 202423.
+    db.step(
+      "add_tire_search_keys",
+      """
+        alter table tire
+          add column brand_key text not null
+            generated always as (lower(brand collate "C")) stored,
+          add column date_key integer not null
+            generated always as (('20' || right(date_code, 2) || left(date_code, 2))::integer) stored
+        """,
+    ),
   ]
 }

@@ -1,21 +1,95 @@
-// Searching the stock.
+// Searching the stock with a client's filter.
 import error
+import filters { Filter, Operand, Value }
 import server/db { Page, Tx }
+import server/db_query
 import server/http { Staff }
 import server/owned
 import server/verbs { Verbs }
-import ./access
-import ./tire { Tire }
+import ./access { Tires }
+import ./tire { DateCode, Tire }
 
 pub fn add_routes(edit router: http.Router<Text>) {
   router.read("GET /tires", list_tires)
   router.query("GET /tires/:id", show_tire)
 }
 
-fn list_tires(staff: Staff<Text>, paging: owned.Wanted<500>) -> Page<Tire> {
-  db.page<Tire>(access.all_tires(staff), "id", paging.page())
+data Search is http.Query { filter: Text = "", sort: Text = "" }
+
+fn list_tires(staff: Staff<Text>, search: Search, paging: owned.Wanted<500>) -> Page<Tire> {
+  matching(staff, search.filter, search.sort).page<Tire>(paging.page())
 }
 
 fn show_tire(staff: Staff<Text>, edit tx: Tx, id: Int) -> Tire {
   error.found(tx.find<Tire>(access.all_tires(staff), id))
 }
+
+// The tires that the caller may see and that pass the filter. A blank filter passes them all.
+pub fn matching(staff: Staff<Text>, filter: Str, sort: Str) -> db_query.Query {
+  wanted = if filter.is_blank() { filters.everything() } else { filters.parse(filter) }
+  if not has_sound_date_codes(wanted) {
+    fail error.bad_request(
+      "Compare date_code by =, <, > or in with a week and a year in quotes, such as \"2324\".",
+      code: "bad_date_code",
+    )
+  }
+
+  db_query.build("tires", wanted, filters.parse_sort(sort), _ => {
+    db_query.table(access.all_tires(staff).read_only(), fields(), rule: filters.everything())
+  })
+}
+
+fn fields() -> List<db_query.FieldOf<Tires>> {
+  [
+    db_query.column("id", :int),
+    db_query.column<Tires>("size", :text).compared_by(db_query.column("size", :text), size_key),
+    db_query.column<Tires>("brand", :text)
+      .compared_by(db_query.column("brand_key", :text), brand_key),
+    db_query.column("tread_mm", :decimal),
+    db_query.column("load_index", :int),
+    db_query.column<Tires>("date_code", :text)
+      .compared_by(db_query.column("date_key", :int), date_key),
+    db_query.column("rack", :text),
+    db_query.column("for_partners", :bool),
+  ]
+}
+
+// ## Keys
+// These put a filter's values in the form of the column that they're compared with.
+
+fn size_key(value: Value) -> Value {
+  if value is :text(size) { :text(tire.standard_spelling(size)) } else { value }
+}
+
+fn brand_key(value: Value) -> Value {
+  if value is :text(brand) { :text(brand.lower_ascii()) } else { value }
+}
+
+// A date code has its week first, so as text 5219 would come after 0124.
+fn date_key(value: Value) -> Value {
+  if date_code_in(value) is some(code) { :int(code.year * 100 + code.week) } else { value }
+}
+
+fn date_code_in(value: Value) -> DateCode? {
+  if value is :text(text) { DateCode.read(text) } else { none }
+}
+
+// Anything but a date code would be compared with the key as it is, so that `date_code >= 2324`
+// would pass every tire. The parser has limited the filter's depth.
+fn has_sound_date_codes(filter: Filter) -> Bool {
+  match filter {
+    :all_of(parts) | :any_of(parts) | :none_of(parts) => parts.all(has_sound_date_codes)
+    :compare(left, comparison, right) => {
+      if not is_date_field(left) and not is_date_field(right) { return true }
+      other = if is_date_field(left) { right } else { left }
+      is_for_text = comparison is :contains | :starts_with | :like
+      not is_for_text and other is :value(value) and date_code_in(value) is not none
+    }
+    :one_of(operand, values) => {
+      not is_date_field(operand) or values.all(value => date_code_in(value) is not none)
+    }
+    :is_null(_) | :exists(_, _) => true
+  }
+}
+
+fn is_date_field(operand: Operand) -> Bool { operand is :field(name) and name.text == "date_code" }

@@ -48,3 +48,11 @@ pub fn post_tire(staff: TestClient, new: NewTire = NewTire {}) -> Reply {
 pub fn stock_tire(staff: TestClient, new: NewTire = NewTire {}) -> Int {
   post_tire(staff, new).int_at("id")
 }
+
+pub fn search(client: TestClient, filter: Str, sort: Str = "") -> Reply {
+  client.get("/tires?filter={filter.percent_encode()}&sort={sort}")
+}
+
+pub fn found_ids(page: Reply) -> List<Int> {
+  List.filled_by(Size(page.int_at("items.size")), i => page.int_at("items.{i}.id"))
+}

@@ -49,7 +49,7 @@ pub TireSize is FromText {
   }
 }
 
-fn standard_spelling(size: Str) -> Text { size.replace(" ", "").upper_ascii() }
+pub fn standard_spelling(size: Str) -> Text { size.replace(" ", "").upper_ascii() }
 
 pub type Week = Int where 1 <= it <= 53
 pub type Year = Int where 2000 <= it <= 2099

@@ -1,0 +1,88 @@
+import server/scenarios { TestClient }
+import ./shop { NewTire, found_ids, logged_in, search, stock_tire, with_server }
+
+with scenarios
+
+fn stocked_dealer() -> TestClient {
+  dealer = logged_in("dealer")
+  stock: List<NewTire> = [
+    NewTire { tread_mm: 5, date_code: "5219", brand: "Michelin" },
+    NewTire { tread_mm: 4.9, date_code: "0124", load_index: 91 },
+    NewTire { tread_mm: 10, date_code: "3023", rack: "B2" },
+    NewTire { tread_mm: 7, date_code: "0224", size: "205/55R16" },
+  ]
+
+  for new in stock { _ = stock_tire(dealer, new) }
+  dealer
+}
+
+test "a search finds just the tires that pass its filter" {
+  with_server(() => {
+    dealer = stocked_dealer()
+    cases: List<(Text, List<Int>)> = [
+      ("", [1, 2, 3, 4]),
+      (`size = "225/45R17" and tread_mm >= 5`, [1, 3]),
+      (`size = "205/55 r16"`, [4]),
+      (`size like "%r17"`, [1, 2, 3]),
+      (`tread_mm > 4.85 and tread_mm < 5`, [2]),
+      (`brand = "MICHELIN"`, [1]),
+      (`brand not in ("michelin", "Pirelli")`, [2, 3, 4]),
+      (`load_index < 94 or rack = "B2"`, [2, 3]),
+      (`date_code >= "0124"`, [2, 4]),
+      (`"0120" > date_code`, [1]),
+      (`date_code in ("3023", "0224")`, [3, 4]),
+      (`brand = "x' or '1' = '1"`, []),
+    ]
+
+    for (filter, ids) in cases { expect found_ids(search(dealer, filter)) == ids }
+  })
+}
+
+test "results are sorted and paged" {
+  with_server(() => {
+    dealer = stocked_dealer()
+    expect found_ids(search(dealer, "", sort: "-tread_mm")) == [3, 4, 1, 2]
+    first = dealer.get("/tires?sort=date_code&limit=3")
+    expect found_ids(first) == [1, 3, 2]
+    expect found_ids(dealer.get("/tires?sort=date_code&after={first.text_at("next")}")) == [4]
+  })
+}
+
+test "a filter that makes no sense is refused" {
+  with_server(() => {
+    dealer = stocked_dealer()
+    senseless: List<Text> = [
+      `colour = "black"`,
+      `brand_key = "nokian"`,
+      `tread_mm >= "five"`,
+      `tread_mm >=`,
+      `size = 225`,
+      `id = 1; drop table tire`,
+      `maker.name = "Nokian"`,
+      "brand = \"a\0b\"",
+      "(".repeat(5000) + "true" + ")".repeat(5000),
+      "not ".repeat(4000) + "true",
+    ]
+
+    for filter in senseless { expect search(dealer, filter).status() == 400 }
+    expect search(dealer, "", sort: "colour").status() == 400
+  })
+}
+
+test "a date code is only compared with a date code" {
+  with_server(() => {
+    dealer = stocked_dealer()
+    mistaken: List<Text> = [
+      `date_code >= 2324`,
+      `id = 1 or not 2324 < date_code`,
+      `date_code >= "9924"`,
+      `date_code in ("2324", 2324)`,
+      `date_code contains "2324"`,
+      `date_code > rack`,
+    ]
+
+    for filter in mistaken {
+      expect search(dealer, filter).text_at("code") == "bad_date_code"
+    }
+  })
+}
