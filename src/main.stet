@@ -12,6 +12,7 @@ import server/session
 import server/session_sql
 import ./access { Role }
 import ./database
+import ./proposals
 import ./search
 import ./staff
 import ./stock
@@ -20,6 +21,7 @@ fn add_routes(edit router: http.Router<Text>) {
   staff.add_routes(edit router)
   stock.add_routes(edit router)
   search.add_routes(edit router)
+  proposals.add_routes(edit router)
   router.health("/healthz", () => true)
 }
 

@@ -56,3 +56,17 @@ pub fn search(client: TestClient, filter: Str, sort: Str = "") -> Reply {
 pub fn found_ids(page: Reply) -> List<Int> {
   List.filled_by(Size(page.int_at("items.size")), i => page.int_at("items.{i}.id"))
 }
+
+// `kind` is "axles" or "cars".
+pub fn propose(client: TestClient, kind: Str, filter: Str = "") -> Reply {
+  client.get("/proposals/{kind}?filter={filter.percent_encode()}")
+}
+
+pub fn axle_ids(proposal: Reply) -> List<(Int, Int)> {
+  List.filled_by(Size(proposal.int_at("sets.size")), i => ids_at(proposal, "sets.{i}"))
+}
+
+pub fn ids_at(proposal: Reply, axle_path: Str) -> (Int, Int) {
+  expect proposal.int_at("{axle_path}.tires.size") == 2
+  (proposal.int_at("{axle_path}.tires.0.id"), proposal.int_at("{axle_path}.tires.1.id"))
+}

@@ -1,0 +1,53 @@
+// The routes that propose sets. A proposal reserves nothing.
+import error
+import json { Json }
+import server/db
+import server/http { Request, Staff }
+import server/verbs { Verbs }
+import ./axle { Axle }
+import ./search
+import ./tire { Millimetres, Tire }
+
+pub fn add_routes(edit router: http.Router<Text>) {
+  router.read("GET /proposals/axles", propose_axles)
+}
+
+// The work grows with the square of this. A dealer has some hundreds.
+const max_candidates = 10_000
+
+type SetCount = Int where it >= 1
+
+// With no limit, a proposal has every set that was found.
+data Wanted is http.Query { filter: Text = "", limit: SetCount? = none }
+
+data AxleView is Json { tread_gap_mm: Millimetres, tires: List<Tire> }
+data AxleProposal is Json { sets: List<AxleView> }
+
+fn view_of(axle: Axle) -> AxleView {
+  claim result.tires == [axle.left, axle.right]
+
+  AxleView { tread_gap_mm: Millimetres.units(axle.gap()), tires: [axle.left, axle.right] }
+}
+
+// Pairing favors the earlier of tires that are equally close, so the best tires go first.
+fn candidates(staff: Staff<Text>, filter: Str) -> List<Tire> {
+  query = search.matching(staff, filter, sort: "-tread_mm,-date_code,id")
+  page = query.page<Tire>(db.PageRequest { limit: max_candidates })
+  if page.next is not none {
+    fail error.new(
+      422,
+      "Over {max_candidates} tires pass that filter. Narrow it, as by size.",
+      code: "too_many_tires",
+    )
+  }
+
+  page.items
+}
+
+fn propose_axles(staff: Staff<Text>, request: Request, wanted: Wanted) -> AxleProposal {
+  stock = candidates(staff, wanted.filter)
+  request.compute(() => {
+    axles = axle.pair_up(stock).axles
+    AxleProposal { sets: axles.first_items(wanted.limit else axles.size).map(view_of) }
+  })
+}

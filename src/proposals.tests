@@ -1,0 +1,56 @@
+import server/scenarios { TestClient, anonymous }
+import ./shop { NewTire, axle_ids, logged_in, propose, stock_tire, with_server }
+
+with scenarios
+
+fn dealer_with(stock: [NewTire]) -> TestClient {
+  dealer = logged_in("dealer")
+  for new in stock { _ = stock_tire(dealer, new) }
+  dealer
+}
+
+test "axles are made of tires that pass the filter, closest in wear first" {
+  with_server(() => {
+    dealer = dealer_with([
+      NewTire { tread_mm: 8 },
+      NewTire { tread_mm: 7 },
+      NewTire { tread_mm: 5 },
+      NewTire { tread_mm: 4.9 },
+      NewTire { tread_mm: 8, date_code: "2425" },
+      NewTire { tread_mm: 6, size: "205/55R16" },
+      NewTire { tread_mm: 5.5, size: "205/55R16" },
+    ])
+
+    everything = propose(dealer, "axles")
+    expect axle_ids(everything) == [(3, 4), (6, 7), (1, 2)]
+    expect everything.json_at("sets.1.tread_gap_mm") == "0.5"
+    expect everything.json_at("sets.1.tires.0") == dealer.get("/tires/6").body
+
+    expect axle_ids(propose(dealer, "axles", `size = "225/45R17" and tread_mm >= 5`)) == [(1, 2)]
+    expect axle_ids(propose(dealer, "axles", "id in (2, 3)")) == [(2, 3)]
+    expect axle_ids(propose(dealer, "axles", "tread_mm > 9")).is_empty()
+    expect axle_ids(dealer.get("/proposals/axles?limit=2")) == [(3, 4), (6, 7)]
+
+    expect dealer.delete("/tires/1").status() == 204
+    expect axle_ids(propose(dealer, "axles")) == [(3, 4), (6, 7)]
+  })
+}
+
+test "of equally close pairs, the deeper and then the newer come first" {
+  with_server(() => {
+    (worn, older, newer) =
+      (NewTire { tread_mm: 4 }, NewTire { date_code: "5019" }, NewTire { date_code: "0124" })
+    dealer = dealer_with([worn, worn, older, older, newer, newer])
+    expect axle_ids(propose(dealer, "axles")) == [(5, 6), (3, 4), (1, 2)]
+  })
+}
+
+test "a proposal needs a caller, and a filter and a limit that make sense" {
+  with_server(() => {
+    dealer = logged_in("dealer")
+    expect propose(anonymous(), "axles").status() == 401
+    expect propose(dealer, "axles", `colour = "black"`).status() == 400
+    expect dealer.get("/proposals/axles?limit=0").status() == 400
+    expect dealer.get("/proposals/axles?limit={Int.max_value()}").status() == 200
+  })
+}
