@@ -1,0 +1,114 @@
+// Sets for a whole car, which are two axles of one size.
+import ./axle { Axle, can_share_axle }
+import ./tire { Tire, Tread }
+
+pub type Car { pub readonly front: Axle, pub readonly rear: Axle }
+  claim @front.left.size == @rear.left.size
+  // Worn tires at the rear make a car spin in the wet.
+  claim least_tread(@rear) >= least_tread(@front)
+
+fn least_tread(pair: Axle) -> Tread { min(pair.left.tread_mm, pair.right.tread_mm) }
+
+fn car_of(take a: Axle, take b: Axle) -> Car {
+  proved require a.left.size == b.left.size
+
+  if least_tread(a) >= least_tread(b) {
+    Car { front: b, rear: a }
+  } else {
+    Car { front: a, rear: b }
+  }
+}
+
+// The tread gaps of its two axles, with the smaller first. Cars are ranked by this.
+pub fn Car.gaps(self) -> (Int, Int) {
+  (min(@front.gap(), @rear.gap()), max(@front.gap(), @rear.gap()))
+}
+
+// How many of the car's four places this tire fills.
+pub spec fn Car.uses(self, one: Tire) -> Int { @front.uses(one) + @rear.uses(one) }
+
+// Joins each size's two closest pairs, then its next two, and so on.
+pub fn match_cars(stock: [Tire]) -> List<Car> {
+  // No tire is made up or used twice.
+  claim every one: Tire { result.sum(car => car.uses(one)) <= stock.count_of(one) }
+  claim every i in 1..result.size { result[i - 1].gaps() <= result[i].gaps() }
+
+  pairing = axle.pair_up(stock)
+  joined = join_by_size(pairing.axles)
+  var cars = joined.cars + split_each(joined.lone_axles, pairing.unpaired)
+  cars.sort_by(car => car.gaps())
+  cars
+}
+
+data Joined { cars: List<Car>, lone_axles: List<Axle> }
+
+fn join_by_size(axles: [Axle]) -> Joined {
+  claim every one: Tire {
+    result.cars.sum(car => car.uses(one)) + result.lone_axles.sum(pair => pair.uses(one))
+      == axles.sum(pair => pair.uses(one))
+  }
+
+  var cars = List<Car>(), lone_axles = List<Axle>()
+  for done, next in axles {
+    invariant every one: Tire {
+      cars.sum(car => car.uses(one)) + lone_axles.sum(pair => pair.uses(one))
+        == axles[..done].sum(pair => pair.uses(one))
+    }
+
+    if lone_axles.find_where(other => other.left.size == next.left.size) is some(at) {
+      cars.push(car_of(lone_axles.remove(at), next))
+    } else {
+      lone_axles.push(next)
+    }
+  }
+
+  Joined { cars, lone_axles }
+}
+
+// A size's last axle may still make a car, if each of its tires can pair with a spare one. With
+// treads of 7, 5, 5 and 3 mm the closest pair is the two 5s, but the only car is 7 and 5, 5 and 3.
+fn split_each(lone_axles: [Axle], unpaired: [Tire]) -> List<Car> {
+  claim every one: Tire {
+    result.sum(car => car.uses(one))
+      <= lone_axles.sum(pair => pair.uses(one)) + unpaired.count_of(one)
+  }
+
+  var cars = List<Car>(), spares = copy unpaired
+  for done, lone in lone_axles {
+    invariant every one: Tire {
+      cars.sum(car => car.uses(one)) + spares.count_of(one)
+        <= lone_axles[..done].sum(pair => pair.uses(one)) + unpaired.count_of(one)
+    }
+
+    (for_left, for_right) = closest_spares(lone, spares) else continue
+    cars.push(car_of(Axle(lone.left, spares[for_left]), Axle(lone.right, spares[for_right])))
+    _ = spares.remove(max(for_left, for_right))
+    _ = spares.remove(min(for_left, for_right))
+  }
+
+  cars
+}
+
+// Returns the positions of a spare for the axle's left tire, and of another for its right one.
+fn closest_spares(lone: Axle, spares: [Tire]) -> (Size, Size)? {
+  claim if result is some((i, j)) {
+    i != j
+      and i < spares.size
+      and j < spares.size
+      and can_share_axle(lone.left, spares[i])
+      and can_share_axle(lone.right, spares[j])
+  }
+
+  var choices = List<(Size, Size)>()
+  for i, for_left in spares {
+    if not can_share_axle(lone.left, for_left) { continue }
+    for j, for_right in spares {
+      if i != j and can_share_axle(lone.right, for_right) { choices.push((i, j)) }
+    }
+  }
+
+  choices.min_by(((i, j)) => {
+    (left, right) = (axle.tread_gap(lone.left, spares[i]), axle.tread_gap(lone.right, spares[j]))
+    (min(left, right), max(left, right))
+  })
+}

@@ -1,0 +1,94 @@
+import ./samples { Drawn, is_match, sample, stock_of, wear_apart }
+
+fn Car.tires(self) -> List<Tire> { [@front.left, @front.right, @rear.left, @rear.right] }
+
+// Each car's ids, with the front axle's first.
+fn car_ids(stock: [Tire]) -> List<List<Int>> {
+  match_cars(stock).map(car => car.tires().map(one => one.id.value))
+}
+
+fn with_treads(treads: [Tread]) -> List<Tire> {
+  List.filled_by(treads.size, i => sample(i + 1, treads[i]))
+}
+
+test "a car takes four tires, with the deeper pair at the rear" {
+  expect car_ids([]).is_empty() and car_ids(with_treads([5, 5, 5])).is_empty()
+  expect car_ids(with_treads([8, 8, 4, 4.5])) == [[3, 4, 1, 2]]
+  expect car_ids(with_treads([8, 8.5, 4, 4])) == [[3, 4, 1, 2]]
+}
+
+test "axles of different sizes don't make a car" {
+  narrow = [sample(3, 5, size: "205/55R16"), sample(4, 5, size: "205/55R16")]
+  expect car_ids(with_treads([5, 5]) + narrow).is_empty()
+}
+
+test "the car with the closest pair comes first" {
+  narrow = [(5, 8), (6, 8), (7, 5), (8, 3)].map(((id, mm)) => {
+    sample(id, tire.Millimetres.units(mm * 10), size: "205/55R16")
+  })
+
+  cars = match_cars(with_treads([8, 7.9, 5, 4.9]) + narrow)
+  expect cars.map(car => car.gaps()) == [(0, 20), (1, 1)]
+}
+
+test "the closest pair is split if that's the only way to a car" {
+  expect car_ids(with_treads([7, 5, 5, 3])) == [[3, 4, 2, 1]]
+  expect car_ids(with_treads([7, 5, 5, 2.9])).is_empty()
+}
+
+test "a split takes the closest spares" {
+  stock = [
+    sample(1, 5, "0123"),
+    sample(2, 5, "0123"),
+    sample(3, 7, "0122"),
+    sample(4, 6.5, "0124"),
+    sample(5, 4, "0124"),
+  ]
+
+  expect car_ids(stock) == [[2, 5, 1, 4]]
+}
+
+// The smallest tread gap on any car that these tires can make, found by trying every four.
+fn closest_gap_on_a_car(tires: [Tire]) -> tire.Millimetres? {
+  pairs = tires.flat_map(
+    a => tires.filter(b => a.id.value < b.id.value and is_match(a, b)).map(b => (a, b))
+  )
+  on_a_car = pairs.filter(((a, b)) => {
+    pairs.any(
+      ((c, d)) => c.size == a.size and Set.of([a, b, c, d].map(one => one.id.value)).size == 4
+    )
+  })
+
+  on_a_car.map(((a, b)) => wear_apart(a, b)).min()
+}
+
+fn expect_best_cars(stock: [Tire]) {
+  var left = copy stock
+  for car in match_cars(stock) {
+    (front, rear) = (car.front, car.rear)
+    expect is_match(front.left, front.right) and is_match(rear.left, rear.right)
+    expect closest_gap_on_a_car(left)
+      == min(wear_apart(front.left, front.right), wear_apart(rear.left, rear.right))
+    for one in car.tires() {
+      expect one.size == front.left.size
+      _ = left.remove(left.find(one) else panic("that tire isn't in stock, or was used already"))
+    }
+  }
+
+  expect closest_gap_on_a_car(left) is none
+}
+
+test "each car has the closest pair that's left, and no car is missed" (drawn: List<Drawn>) {
+  expect_best_cars(stock_of(drawn))
+}
+
+test "no car is missed in any small stock" {
+  treads: [Tread; 5] = [3, 4.5, 5, 6.5, 7]
+  kinds = treads.flat_map(tread => ["0122", "0123", "0124"].map(date => sample(0, tread, date)))
+  for choice in 0..kinds.size.pow(4) {
+    expect_best_cars(List.filled_by(4, i => {
+      kind = kinds[choice / kinds.size.pow(i) % kinds.size]
+      sample(i + 1, kind.tread_mm, "{kind.date_code}")
+    }))
+  }
+}
