@@ -5,11 +5,13 @@ import server/db
 import server/http { Request, Staff }
 import server/verbs { Verbs }
 import ./axle { Axle }
+import ./car { Car }
 import ./search
 import ./tire { Millimetres, Tire }
 
 pub fn add_routes(edit router: http.Router<Text>) {
   router.read("GET /proposals/axles", propose_axles)
+  router.read("GET /proposals/cars", propose_cars)
 }
 
 // The work grows with the square of this. A dealer has some hundreds.
@@ -22,11 +24,20 @@ data Wanted is http.Query { filter: Text = "", limit: SetCount? = none }
 
 data AxleView is Json { tread_gap_mm: Millimetres, tires: List<Tire> }
 data AxleProposal is Json { sets: List<AxleView> }
+data CarView is Json { front: AxleView, rear: AxleView }
+data CarProposal is Json { sets: List<CarView> }
 
-fn view_of(axle: Axle) -> AxleView {
+fn axle_view(axle: Axle) -> AxleView {
   claim result.tires == [axle.left, axle.right]
 
   AxleView { tread_gap_mm: Millimetres.units(axle.gap()), tires: [axle.left, axle.right] }
+}
+
+fn car_view(car: Car) -> CarView {
+  claim result.front.tires == [car.front.left, car.front.right]
+  claim result.rear.tires == [car.rear.left, car.rear.right]
+
+  CarView { front: axle_view(car.front), rear: axle_view(car.rear) }
 }
 
 // Pairing favors the earlier of tires that are equally close, so the best tires go first.
@@ -48,6 +59,14 @@ fn propose_axles(staff: Staff<Text>, request: Request, wanted: Wanted) -> AxlePr
   stock = candidates(staff, wanted.filter)
   request.compute(() => {
     axles = axle.pair_up(stock).axles
-    AxleProposal { sets: axles.first_items(wanted.limit else axles.size).map(view_of) }
+    AxleProposal { sets: axles.first_items(wanted.limit else axles.size).map(axle_view) }
+  })
+}
+
+fn propose_cars(staff: Staff<Text>, request: Request, wanted: Wanted) -> CarProposal {
+  stock = candidates(staff, wanted.filter)
+  request.compute(() => {
+    cars = car.match_cars(stock)
+    CarProposal { sets: cars.first_items(wanted.limit else cars.size).map(car_view) }
   })
 }

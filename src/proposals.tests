@@ -1,5 +1,5 @@
 import server/scenarios { TestClient, anonymous }
-import ./shop { NewTire, axle_ids, logged_in, propose, stock_tire, with_server }
+import ./shop { NewTire, axle_ids, car_ids, logged_in, propose, stock_tire, with_server }
 
 with scenarios
 
@@ -36,6 +36,19 @@ test "axles are made of tires that pass the filter, closest in wear first" {
   })
 }
 
+test "cars are made of tires that pass the filter" {
+  with_server(() => {
+    treads: List<shop.Hundredths> = [8, 8, 7, 6.9, 5, 5, 3, 2.5, 2]
+    dealer = dealer_with(treads.map(tread_mm => NewTire { tread_mm }))
+
+    expect car_ids(propose(dealer, "cars")) == [((5, 6), (1, 2)), ((7, 8), (3, 4))]
+    expect car_ids(dealer.get("/proposals/cars?limit=1")) == [((5, 6), (1, 2))]
+    expect car_ids(propose(dealer, "cars", "tread_mm > 5")) == [((3, 4), (1, 2))]
+    expect car_ids(propose(dealer, "cars", "id in (3, 5, 6, 7)")) == [((6, 7), (5, 3))]
+    expect car_ids(propose(dealer, "cars", "tread_mm >= 7")).is_empty()
+  })
+}
+
 test "of equally close pairs, the deeper and then the newer come first" {
   with_server(() => {
     (worn, older, newer) =
@@ -48,9 +61,11 @@ test "of equally close pairs, the deeper and then the newer come first" {
 test "a proposal needs a caller, and a filter and a limit that make sense" {
   with_server(() => {
     dealer = logged_in("dealer")
-    expect propose(anonymous(), "axles").status() == 401
-    expect propose(dealer, "axles", `colour = "black"`).status() == 400
-    expect dealer.get("/proposals/axles?limit=0").status() == 400
-    expect dealer.get("/proposals/axles?limit={Int.max_value()}").status() == 200
+    for kind in ["axles", "cars"] {
+      expect propose(anonymous(), kind).status() == 401
+      expect propose(dealer, kind, `colour = "black"`).status() == 400
+      expect dealer.get("/proposals/{kind}?limit=0").status() == 400
+      expect dealer.get("/proposals/{kind}?limit={Int.max_value()}").status() == 200
+    }
   })
 }

@@ -66,7 +66,14 @@ pub fn axle_ids(proposal: Reply) -> List<(Int, Int)> {
   List.filled_by(Size(proposal.int_at("sets.size")), i => ids_at(proposal, "sets.{i}"))
 }
 
-pub fn ids_at(proposal: Reply, axle_path: Str) -> (Int, Int) {
+// Each car's front axle, and then its rear one.
+pub fn car_ids(proposal: Reply) -> List<((Int, Int), (Int, Int))> {
+  List.filled_by(Size(proposal.int_at("sets.size")), i => {
+    (ids_at(proposal, "sets.{i}.front"), ids_at(proposal, "sets.{i}.rear"))
+  })
+}
+
+fn ids_at(proposal: Reply, axle_path: Str) -> (Int, Int) {
   expect proposal.int_at("{axle_path}.tires.size") == 2
   (proposal.int_at("{axle_path}.tires.0.id"), proposal.int_at("{axle_path}.tires.1.id"))
 }
