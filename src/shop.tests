@@ -49,6 +49,10 @@ pub fn stock_tire(staff: TestClient, new: NewTire = NewTire {}) -> Int {
   post_tire(staff, new).int_at("id")
 }
 
+pub fn mark(client: TestClient, id: Int, for_partners: Bool = true) -> Reply {
+  client.put("/tires/{id}/for-partners", json.object().put("for_partners", for_partners).finish())
+}
+
 pub fn search(client: TestClient, filter: Str, sort: Str = "") -> Reply {
   client.get("/tires?filter={filter.percent_encode()}&sort={sort}")
 }

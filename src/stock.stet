@@ -1,4 +1,5 @@
 // Staff add tires to the stock, correct them, and remove those that are sold or scrapped.
+// The dealer marks the ones that partners may buy.
 import error
 import json { Json }
 import sql { Row }
@@ -7,13 +8,14 @@ import server/db { Tx }
 import server/http { Created, Staff }
 import server/row
 import server/verbs { Verbs }
-import ./access
+import ./access { Dealer }
 import ./tire { DateCode, Label, LoadIndex, Tire, TireSize, Tread }
 
 pub fn add_routes(edit router: http.Router<Text>) {
   router.change("POST /tires", add_tire)
   router.change("PATCH /tires/:id", correct_tire)
   router.change("DELETE /tires/:id", remove_tire)
+  router.change("PUT /tires/:id/for-partners", mark_tire)
 }
 
 // What any of the staff may set. It mustn't have `for_partners`, which is the dealer's to decide.
@@ -57,4 +59,13 @@ fn correct_tire(staff: Staff<Text>, edit tx: Tx, id: Int, patch: http.Patch<Deta
 // If two people sell one tire, the second gets 404.
 fn remove_tire(staff: Staff<Text>, edit tx: Tx, id: Int) {
   tx.must_change("delete from {access.all_tires(staff)} where id = {id}")
+}
+
+data Mark is Json { for_partners: Bool }
+
+fn mark_tire(dealer: Dealer, edit tx: Tx, id: Int, mark: Mark) -> Tire {
+  error.found(tx.execute_one<Tire>("""
+    update {access.all_tires(dealer.staff)} set for_partners = {mark.for_partners} where id = {id}
+    returning *
+    """))
 }

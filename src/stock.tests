@@ -1,6 +1,6 @@
 import tasks
 import server/scenarios { kill, start }
-import ./shop { NewTire, hire, logged_in, post_tire, stock_tire, with_server }
+import ./shop { NewTire, hire, logged_in, mark, post_tire, stock_tire, with_server }
 
 with scenarios
 
@@ -52,6 +52,24 @@ test "a tire that can't exist is refused" {
     }
 
     expect dealer.get("/tires").int_at("items.size") == 1
+  })
+}
+
+test "only the dealer marks a tire for partners" {
+  with_server(() => {
+    dealer = logged_in("dealer")
+    ann = hire(dealer, "ann")
+    (id, other) = (stock_tire(ann), stock_tire(ann))
+    expect mark(ann, id).status() == 403
+    expect ann.patch("/tires/{id}", `{"for_partners":true}`).status() == 400
+    marked_body = json.encode(NewTire {}).replace("\{", `{"for_partners":true,`)
+    expect ann.post("/tires", marked_body).status() == 400
+
+    expect mark(dealer, id).json_at("for_partners") == "true"
+    expect ann.get("/tires/{other}").json_at("for_partners") == "false"
+    expect ann.patch("/tires/{id}", `{"rack":"B2"}`).json_at("for_partners") == "true"
+    expect mark(dealer, id, false).json_at("for_partners") == "false"
+    expect mark(dealer, 99).status() == 404
   })
 }
 
