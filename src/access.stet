@@ -52,3 +52,13 @@ pub Tires is row_ids.Table {
 }
 
 pub fn all_tires(_: Staff<Text>) -> sql.Writable<Tires, sql.Everyone> { Tires.rows() }
+
+pub type Partners {}
+Partners is tables.Shared { name = "partner" }
+
+pub Partners is row_ids.Table {
+  Key = Int
+  fn column() -> row_ids.Column { Partners.whole().ids_in("id") }
+}
+
+pub fn partners(_: Dealer) -> sql.Writable<Partners, sql.Everyone> { Partners.rows() }

@@ -1,4 +1,5 @@
 // The tables.
+import server/api_keys_sql
 import server/db
 import server/idempotency_sql
 import server/members_sql
@@ -40,5 +41,10 @@ pub Migrations is db.Schema {
             generated always as (('20' || right(date_code, 2) || left(date_code, 2))::integer) stored
         """,
     ),
+    db.step(
+      "create_partner",
+      "create table partner (id bigserial primary key, name text not null)",
+    ),
+    api_keys_sql.create_table,
   ]
 }

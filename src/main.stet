@@ -12,6 +12,7 @@ import server/session
 import server/session_sql
 import ./access { Role }
 import ./database
+import ./partners
 import ./proposals
 import ./search
 import ./staff
@@ -19,6 +20,7 @@ import ./stock
 
 fn add_routes(edit router: http.Router<Text>) {
   staff.add_routes(edit router)
+  partners.add_routes(edit router)
   stock.add_routes(edit router)
   search.add_routes(edit router)
   proposals.add_routes(edit router)

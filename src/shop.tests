@@ -81,3 +81,13 @@ fn ids_at(proposal: Reply, axle_path: Str) -> (Int, Int) {
   expect proposal.int_at("{axle_path}.tires.size") == 2
   (proposal.int_at("{axle_path}.tires.0.id"), proposal.int_at("{axle_path}.tires.1.id"))
 }
+
+pub fn new_partner(dealer: TestClient, name: Str) -> Int {
+  dealer.post("/partners", json.object().put("name", name).finish()).int_at("id")
+}
+
+pub fn request_key(client: TestClient, partner: Int, password: Str = "") -> Reply {
+  typed = if password.is_empty() { password_of(client.name) } else { copy password }
+  body = json.object().put("label", "the till").put("password", typed).finish()
+  client.post("/partners/{partner}/keys", body)
+}
