@@ -3,8 +3,9 @@
 import error
 import json { Json }
 import sql
+import server/api_keys_sql
 import server/auth
-import server/http { Staff }
+import server/http { MaybeStaff, Staff }
 import server/members_sql
 import server/row_ids
 import server/tables
@@ -37,8 +38,16 @@ pub Dealer is verbs.Caller<Text> {
   }
 }
 
+// Staff or a partner. A partner's key is never staff.
+pub type Searcher = MaybeStaff<Text>
+
+// A partner's key gets 401 from any route that doesn't have these options.
+pub const open_to_partners = http.Options { caller_kinds: ["_", "device"] }
+
+// A bearer token is either a session of the staff's or a partner's key.
 pub fn sign_in(request: http.SignInRequest) -> auth.SignIn<Text> {
-  members_sql.identify_caller(request, accounts)
+  by_key = api_keys_sql.by_api_key(request.bearer(), members_sql.account_of)
+  if by_key is :unknown { members_sql.identify_caller(request, accounts) } else { by_key }
 }
 
 // ## Tables
@@ -52,6 +61,12 @@ pub Tires is row_ids.Table {
 }
 
 pub fn all_tires(_: Staff<Text>) -> sql.Writable<Tires, sql.Everyone> { Tires.rows() }
+
+// The only way to read tires without being staff.
+pub fn visible_tires(searcher: Searcher) -> sql.Rows<Tires> {
+  if searcher.staff is some(staff) { return all_tires(staff).read_only() }
+  Tires.rows().where("for_partners").read_only()
+}
 
 pub type Partners {}
 Partners is tables.Shared { name = "partner" }

@@ -2,16 +2,19 @@
 import error
 import json { Json }
 import server/db
-import server/http { Request, Staff }
+import server/http { Request }
 import server/verbs { Verbs }
+import ./access { Searcher }
 import ./axle { Axle }
 import ./car { Car }
 import ./search
 import ./tire { Millimetres, Tire }
 
 pub fn add_routes(edit router: http.Router<Text>) {
-  router.read("GET /proposals/axles", propose_axles)
-  router.read("GET /proposals/cars", propose_cars)
+  router.with(access.open_to_partners, group => {
+    group.read("GET /proposals/axles", propose_axles)
+    group.read("GET /proposals/cars", propose_cars)
+  })
 }
 
 // The work grows with the square of this. A dealer has some hundreds.
@@ -41,8 +44,8 @@ fn car_view(car: Car) -> CarView {
 }
 
 // Pairing favors the earlier of tires that are equally close, so the best tires go first.
-fn candidates(staff: Staff<Text>, filter: Str) -> List<Tire> {
-  query = search.matching(staff, filter, sort: "-tread_mm,-date_code,id")
+fn candidates(searcher: Searcher, filter: Str) -> List<Tire> {
+  query = search.matching(searcher, filter, sort: "-tread_mm,-date_code,id")
   page = query.page<Tire>(db.PageRequest { limit: max_candidates })
   if page.next is not none {
     fail error.new(
@@ -55,16 +58,16 @@ fn candidates(staff: Staff<Text>, filter: Str) -> List<Tire> {
   page.items
 }
 
-fn propose_axles(staff: Staff<Text>, request: Request, wanted: Wanted) -> AxleProposal {
-  stock = candidates(staff, wanted.filter)
+fn propose_axles(searcher: Searcher, request: Request, wanted: Wanted) -> AxleProposal {
+  stock = candidates(searcher, wanted.filter)
   request.compute(() => {
     axles = axle.pair_up(stock).axles
     AxleProposal { sets: axles.first_items(wanted.limit else axles.size).map(axle_view) }
   })
 }
 
-fn propose_cars(staff: Staff<Text>, request: Request, wanted: Wanted) -> CarProposal {
-  stock = candidates(staff, wanted.filter)
+fn propose_cars(searcher: Searcher, request: Request, wanted: Wanted) -> CarProposal {
+  stock = candidates(searcher, wanted.filter)
   request.compute(() => {
     cars = car.match_cars(stock)
     CarProposal { sets: cars.first_items(wanted.limit else cars.size).map(car_view) }

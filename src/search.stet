@@ -3,29 +3,31 @@ import error
 import filters { Filter, Operand, Value }
 import server/db { Page, Tx }
 import server/db_query
-import server/http { Staff }
+import server/http
 import server/owned
 import server/verbs { Verbs }
-import ./access { Tires }
+import ./access { Searcher, Tires }
 import ./tire { DateCode, Tire }
 
 pub fn add_routes(edit router: http.Router<Text>) {
-  router.read("GET /tires", list_tires)
-  router.query("GET /tires/:id", show_tire)
+  router.with(access.open_to_partners, group => {
+    group.read("GET /tires", list_tires)
+    group.query("GET /tires/:id", show_tire)
+  })
 }
 
 data Search is http.Query { filter: Text = "", sort: Text = "" }
 
-fn list_tires(staff: Staff<Text>, search: Search, paging: owned.Wanted<500>) -> Page<Tire> {
-  matching(staff, search.filter, search.sort).page<Tire>(paging.page())
+fn list_tires(searcher: Searcher, search: Search, paging: owned.Wanted<500>) -> Page<Tire> {
+  matching(searcher, search.filter, search.sort).page<Tire>(paging.page())
 }
 
-fn show_tire(staff: Staff<Text>, edit tx: Tx, id: Int) -> Tire {
-  error.found(tx.find<Tire>(access.all_tires(staff), id))
+fn show_tire(searcher: Searcher, edit tx: Tx, id: Int) -> Tire {
+  error.found(tx.find<Tire>(access.visible_tires(searcher), id))
 }
 
 // The tires that the caller may see and that pass the filter. A blank filter passes them all.
-pub fn matching(staff: Staff<Text>, filter: Str, sort: Str) -> db_query.Query {
+pub fn matching(searcher: Searcher, filter: Str, sort: Str) -> db_query.Query {
   wanted = if filter.is_blank() { filters.everything() } else { filters.parse(filter) }
   if not has_sound_date_codes(wanted) {
     fail error.bad_request(
@@ -35,7 +37,7 @@ pub fn matching(staff: Staff<Text>, filter: Str, sort: Str) -> db_query.Query {
   }
 
   db_query.build("tires", wanted, filters.parse_sort(sort), _ => {
-    db_query.table(access.all_tires(staff).read_only(), fields(), rule: filters.everything())
+    db_query.table(access.visible_tires(searcher), fields(), rule: filters.everything())
   })
 }
 

@@ -91,3 +91,11 @@ pub fn request_key(client: TestClient, partner: Int, password: Str = "") -> Repl
   body = json.object().put("label", "the till").put("password", typed).finish()
   client.post("/partners/{partner}/keys", body)
 }
+
+pub fn with_key(issued: Reply) -> TestClient {
+  as_user("partner").with_header("authorization", "Bearer {issued.text_at("key")}")
+}
+
+pub fn partner_of(dealer: TestClient, name: Str = "North") -> TestClient {
+  with_key(request_key(dealer, new_partner(dealer, name)))
+}

@@ -1,0 +1,77 @@
+import server/scenarios { anonymous }
+import ./shop {
+  NewTire, axle_ids, car_ids, found_ids, hire, logged_in, mark, new_partner, partner_of, propose,
+  request_key, search, stock_tire, with_key, with_server,
+}
+
+with scenarios
+
+test "a partner sees a tire only while it's marked" {
+  with_server(() => {
+    dealer = logged_in("dealer")
+    partner = partner_of(dealer)
+    for _ in 0..5 { _ = stock_tire(dealer) }
+    expect found_ids(search(partner, "")).is_empty()
+
+    for id in [2, 3, 5] { _ = mark(dealer, id) }
+    expect found_ids(search(partner, "")) == [2, 3, 5]
+    expect found_ids(search(partner, "true or not for_partners")) == [2, 3, 5]
+    expect found_ids(search(partner, "not for_partners or id = 1")).is_empty()
+    expect partner.get("/tires/2").status() == 200 and partner.get("/tires/1").status() == 404
+    expect axle_ids(propose(partner, "axles")) == [(2, 3)]
+    expect car_ids(propose(partner, "cars")).is_empty()
+    expect car_ids(propose(hire(dealer, "ann"), "cars")) == [((3, 4), (1, 2))]
+
+    _ = mark(dealer, 2, false)
+    expect partner.get("/tires/2").status() == 404
+    expect axle_ids(propose(partner, "axles")) == [(3, 5)]
+  })
+}
+
+test "a key ends when it's revoked, or with its partner" {
+  with_server(() => {
+    dealer = logged_in("dealer")
+    (north, south) = (new_partner(dealer, "North"), new_partner(dealer, "South"))
+    issued = [north, north, south].map(partner => request_key(dealer, partner))
+    expect issued.map(key => with_key(key).get("/tires").status()) == [200, 200, 200]
+
+    expect dealer.delete("/partners/{north}/keys/{issued[0].text_at("id")}").status() == 204
+    expect issued.map(key => with_key(key).get("/tires").status()) == [401, 200, 200]
+
+    expect dealer.delete("/partners/{north}").status() == 204
+    expect issued.map(key => with_key(key).get("/tires").status()) == [401, 401, 200]
+    expect anonymous().with_header("authorization", "Bearer tire_guess").get("/tires").status()
+      == 401
+  })
+}
+
+test "a key only searches, and counter staff don't manage partners" {
+  with_server(() => {
+    dealer = logged_in("dealer")
+    (partner, ann) = (partner_of(dealer), hire(dealer, "ann"))
+    _ = mark(dealer, stock_tire(dealer))
+
+    for_staff: List<Text> = [
+      "POST /tires", "PATCH /tires/1", "DELETE /tires/1", "POST /password", "POST /logout",
+    ]
+    for_dealer: List<Text> = [
+      "PUT /tires/1/for-partners",
+      "GET /staff",
+      "POST /staff",
+      "DELETE /staff/x",
+      "GET /partners",
+      "POST /partners",
+      "DELETE /partners/1",
+      "GET /partners/1/keys",
+      "POST /partners/1/keys",
+      "DELETE /partners/1/keys/x",
+    ]
+
+    for route in for_staff + for_dealer {
+      [method, path] = route.words().list() else panic("a route is a method and a path")
+      expect partner.call(method, path, "").status() == 401
+      expect anonymous().call(method, path, "").status() == 401
+      if for_dealer.has(route) { expect ann.call(method, path, "").status() == 403 }
+    }
+  })
+}
