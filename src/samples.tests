@@ -21,7 +21,7 @@ pub type SampleTenths = Int where 0 <= it <= 60
 pub type SampleDate = Int where 0 <= it < 6
 pub data Drawn { tenths: SampleTenths, date: SampleDate, is_narrow: Bool }
 
-const dates: [Str; 6] = ["0121", "5320", "5221", "0122", "0222", "5220"]
+pub const dates: [Str; 6] = ["0121", "5320", "5221", "0122", "0222", "5220"]
 
 pub fn stock_of(drawn: [Drawn]) -> List<Tire> {
   List.filled_by(drawn.size, i => {

@@ -22,6 +22,11 @@ pub fn logged_in(name: Str) -> TestClient {
   as_user(name).with_login(anonymous().post("/login", login_body(name, password_of(name))))
 }
 
+pub fn set_password(client: TestClient, new: Str) -> Reply {
+  change = json.object().put("password", password_of(client.name)).put("new_password", new)
+  client.post("/password", change.finish())
+}
+
 pub fn hire(dealer: TestClient, name: Str) -> TestClient {
   expect dealer.post("/staff", login_body(name, password_of(name))).status() == 201
   logged_in(name)

@@ -37,8 +37,7 @@ test "only the dealer adds, lists and removes staff" {
 test "a new password ends the old one and its sessions" {
   with_server(() => {
     ann = hire(logged_in("dealer"), "ann")
-    change = json.object().put("password", password_of("ann")).put("new_password", "only Ann knows")
-    renewed = as_user("ann").with_login(ann.post("/password", change.finish()))
+    renewed = as_user("ann").with_login(shop.set_password(ann, "only Ann knows"))
     expect ann.get("/tires").status() == 401 and renewed.get("/tires").status() == 200
     expect anonymous().post("/login", login_body("ann", password_of("ann"))).status() == 401
     expect anonymous().post("/login", login_body("ann", "only Ann knows")).status() == 200
