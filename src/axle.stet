@@ -16,7 +16,7 @@ spec fn is_over_a_year_after(later: DateCode, earlier: DateCode) -> Bool {
 }
 
 // In tenths of a millimetre, as every tread gap is.
-const max_tread_gap = 20
+pub const max_tread_gap = 20
 
 const week_numbers_per_year = 53
 

@@ -1,5 +1,7 @@
 // Sets for a whole car, which are two axles of one size.
-import ./axle { Axle, can_share_axle }
+part proofs/car
+
+import ./axle { Axle, Pairing, can_share_axle }
 import ./tire { Tire, Tread }
 
 pub type Car { pub readonly front: Axle, pub readonly rear: Axle }
@@ -33,11 +35,37 @@ pub fn match_cars(stock: [Tire]) -> List<Car> {
   claim every one: Tire { result.sum(car => car.uses(one)) <= stock.count_of(one) }
   claim every i in 1..result.size { result[i - 1].gaps() <= result[i].gaps() }
 
+  // If any four tires could make a car, then a car is found.
+  claim if result.is_empty() { has_no_car(stock) }
+
   pairing = axle.pair_up(stock)
   joined = join_by_size(pairing.axles)
   var cars = joined.cars + split_each(joined.lone_axles, pairing.unpaired)
+  prove if cars.is_empty() { has_no_car(stock) } by { no_car_is_missed(stock, pairing) }
   cars.sort_by(car => car.gaps())
   cars
+}
+
+spec fn has_no_car(stock: [Tire]) -> Bool {
+  every a in stock {
+    every b in stock {
+      every c in stock {
+        every d in stock { not could_be_car(a, b, c, d) }
+      }
+    }
+  }
+}
+
+spec fn could_be_car(a: Tire, b: Tire, c: Tire, d: Tire) -> Bool {
+  a != b
+    and a != c
+    and a != d
+    and b != c
+    and b != d
+    and c != d
+    and a.size == c.size
+    and can_share_axle(a, b)
+    and can_share_axle(c, d)
 }
 
 data Joined { cars: List<Car>, lone_axles: List<Axle> }
@@ -48,8 +76,11 @@ fn join_by_size(axles: [Axle]) -> Joined {
       == axles.sum(pair => pair.uses(one))
   }
 
+  claim if result.cars.is_empty() { result.lone_axles == axles and has_one_per_size(axles) }
+
   var cars = List<Car>(), lone_axles = List<Axle>()
   for done, next in axles {
+    invariant if cars.is_empty() { lone_axles == axles[..done] and has_one_per_size(lone_axles) }
     invariant every one: Tire {
       cars.sum(car => car.uses(one)) + lone_axles.sum(pair => pair.uses(one))
         == axles[..done].sum(pair => pair.uses(one))
@@ -73,8 +104,16 @@ fn split_each(lone_axles: [Axle], unpaired: [Tire]) -> List<Car> {
       <= lone_axles.sum(pair => pair.uses(one)) + unpaired.count_of(one)
   }
 
+  claim if result.is_empty() {
+    every lone in lone_axles { not can_split(lone, unpaired) }
+  }
+
   var cars = List<Car>(), spares = copy unpaired
   for done, lone in lone_axles {
+    invariant if cars.is_empty() {
+      spares == unpaired and every i in 0..done { not can_split(lone_axles[i], unpaired) }
+    }
+
     invariant every one: Tire {
       cars.sum(car => car.uses(one)) + spares.count_of(one)
         <= lone_axles[..done].sum(pair => pair.uses(one)) + unpaired.count_of(one)
@@ -91,18 +130,27 @@ fn split_each(lone_axles: [Axle], unpaired: [Tire]) -> List<Car> {
 
 // Returns the positions of a spare for the axle's left tire, and of another for its right one.
 fn closest_spares(lone: Axle, spares: [Tire]) -> (Size, Size)? {
-  claim if result is some((i, j)) {
-    i != j
-      and i < spares.size
-      and j < spares.size
-      and can_share_axle(lone.left, spares[i])
-      and can_share_axle(lone.right, spares[j])
-  }
+  claim if result is some((i, j)) { fits(lone, spares, i, j) }
+  claim if can_split(lone, spares) { result is not none }
 
   var choices = List<(Size, Size)>()
   for i, for_left in spares {
+    invariant every (x, y) in choices { fits(lone, spares, x, y) }
+    invariant if choices.is_empty() {
+      every x in 0..i {
+        every y in 0..spares.size { not fits(lone, spares, x, y) }
+      }
+    }
+
     if not can_share_axle(lone.left, for_left) { continue }
     for j, for_right in spares {
+      invariant every (x, y) in choices { fits(lone, spares, x, y) }
+      invariant if choices.is_empty() {
+        (every x in 0..i {
+          every y in 0..spares.size { not fits(lone, spares, x, y) }
+        }) and every y in 0..j { not fits(lone, spares, i, y) }
+      }
+
       if i != j and can_share_axle(lone.right, for_right) { choices.push((i, j)) }
     }
   }
