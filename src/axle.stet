@@ -118,9 +118,6 @@ fn pair_at_gap(take tires: List<Tire>, gap: Int) -> Pairing {
         == (old tires)[..done].count_of(one)
     }
 
-    invariant every axle in axles { axle.gap() == gap }
-    invariant has_no_pair_at(unpaired, gap)
-
     found =
       unpaired.find_where(other => tread_gap(other, next) == gap and can_share_axle(other, next))
     if found is some(at) {

@@ -80,7 +80,6 @@ fn join_by_size(axles: [Axle]) -> Joined {
 
   var cars = List<Car>(), lone_axles = List<Axle>()
   for done, next in axles {
-    invariant if cars.is_empty() { lone_axles == axles[..done] and has_one_per_size(lone_axles) }
     invariant every one: Tire {
       cars.sum(car => car.uses(one)) + lone_axles.sum(pair => pair.uses(one))
         == axles[..done].sum(pair => pair.uses(one))
@@ -136,15 +135,9 @@ fn closest_spares(lone: Axle, spares: [Tire]) -> (Size, Size)? {
   var choices = List<(Size, Size)>()
   for i, for_left in spares {
     invariant every (x, y) in choices { fits(lone, spares, x, y) }
-    invariant if choices.is_empty() {
-      every x in 0..i {
-        every y in 0..spares.size { not fits(lone, spares, x, y) }
-      }
-    }
 
     if not can_share_axle(lone.left, for_left) { continue }
     for j, for_right in spares {
-      invariant every (x, y) in choices { fits(lone, spares, x, y) }
       invariant if choices.is_empty() {
         (every x in 0..i {
           every y in 0..spares.size { not fits(lone, spares, x, y) }

@@ -61,6 +61,7 @@ proof fn not_a_car(stock: [Tire], pairing: Pairing, a: Tire, b: Tire, c: Tire, d
       spec second = if lone.uses(c) > 0 { d } else { c }
       prove pairing.unpaired.has(first) and pairing.unpaired.has(second)
       if pairing.unpaired.find(first) is some(i) and pairing.unpaired.find(second) is some(j) {
+        // These two spares are the split that `is_stuck` rules out.
         prove fits(lone, pairing.unpaired, i, j) or fits(lone, pairing.unpaired, j, i)
       }
     }
