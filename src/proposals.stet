@@ -11,7 +11,8 @@ import ./search
 import ./tire { Millimetres, Tire }
 
 pub fn add_routes(edit router: http.Router<Text>) {
-  router.with(access.open_to_partners, group => {
+  // Pairing a very large stock takes a second or two, and gives way to other requests.
+  router.with(http.Options { ..access.open_to_partners, slow: :cut }, group => {
     group.read("GET /proposals/axles", propose_axles)
     group.read("GET /proposals/cars", propose_cars)
   })

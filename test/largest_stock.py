@@ -1,0 +1,111 @@
+#!/usr/bin/env python3
+"""Runs the built server with as many tires as a proposal takes, in the shapes that cost the most."""
+import http.client
+import json
+import os
+import subprocess
+import threading
+import time
+from concurrent.futures import ThreadPoolExecutor
+from urllib.parse import quote
+
+MOST = 10_000
+PASSWORD = "the dealer's long password"
+local = threading.local()
+
+
+def call(token, method, path, body=None, status=200):
+    if not hasattr(local, "connection"):
+        local.connection = http.client.HTTPConnection("127.0.0.1", os.environ["PORT"], timeout=120)
+    headers = {"content-type": "application/json"} if body else {}
+    if token:
+        headers["authorization"] = f"Bearer {token}"
+    local.connection.request(method, path, body and json.dumps(body), headers)
+    reply = local.connection.getresponse()
+    text = reply.read()
+    assert reply.status == status, (method, path, reply.status, text[:200])
+    return json.loads(text)
+
+
+def wait_for(server):
+    for _ in range(600):
+        assert server.poll() is None, "the server stopped"
+        try:
+            connection = http.client.HTTPConnection("127.0.0.1", os.environ["PORT"], timeout=5)
+            connection.request("GET", "/healthz")
+            if connection.getresponse().status == 200:
+                return
+        except OSError:
+            pass
+        time.sleep(0.1)
+    raise AssertionError("the server didn't start")
+
+
+def add_tires(token, load_index, size_of):
+    def add(i):
+        tire = {
+            "size": size_of(i),
+            "brand": "🛞" * 100,
+            "rack": "🛞" * 100,
+            "load_index": load_index,
+            "tread_mm": i * 37 % 91 / 10,
+            "date_code": f"{i * 7 % 53 + 1:02}{i % 25:02}",
+        }
+        call(token, "POST", "/tires", tire, status=201)
+
+    with ThreadPoolExecutor(4) as pool:
+        list(pool.map(add, range(MOST)))
+
+
+def propose(token, kind, load_index):
+    began = time.monotonic()
+    path = f"/proposals/{kind}?filter={quote(f'load_index = {load_index}')}"
+    sets = call(token, "GET", path)["sets"]
+    print(f"{len(sets)} {kind} in {time.monotonic() - began:.2f} s")
+
+    axles = sets if kind == "axles" else [car[end] for car in sets for end in ("front", "rear")]
+    ids = [tire["id"] for axle in axles for tire in axle["tires"]]
+    assert len(ids) == len(set(ids))
+    for axle in axles:
+        a, b = axle["tires"]
+        assert a["size"] == b["size"] and a["load_index"] == b["load_index"] == load_index
+        assert round(abs(a["tread_mm"] - b["tread_mm"]), 1) == axle["tread_gap_mm"] <= 2
+        older, newer = sorted((int(t["date_code"][2:]), int(t["date_code"][:2])) for t in (a, b))
+        assert newer <= (older[0] + 1, older[1])
+    return len(ids)
+
+
+def check():
+    token = call(None, "POST", "/login", {"name": "dealer", "password": PASSWORD})["token"]
+
+    # With one size nearly every tire is paired, which makes the largest reply.
+    add_tires(token, 91, lambda i: "225/45R17")
+    assert propose(token, "axles", 91) > 9_900
+    assert propose(token, "cars", 91) > 9_900
+
+    # With a size for each, no tire is ever paired, which makes the longest search.
+    add_tires(token, 94, lambda i: f"{i:032}")
+    with ThreadPoolExecutor(4) as pool:
+        assert list(pool.map(lambda kind: propose(token, kind, 94), ["axles", "cars"] * 2)) == [0] * 4
+
+    one_more = quote("load_index = 94 or id = 1")
+    refusal = call(token, "GET", f"/proposals/axles?filter={one_more}", status=422)
+    assert refusal["code"] == "too_many_tires"
+
+    seen, after = set(), ""
+    while after is not None:
+        page = call(token, "GET", f"/tires?sort=brand,rack,-date_code&after={after}")
+        seen.update(tire["id"] for tire in page["items"])
+        after = page.get("next")
+    assert len(seen) == 2 * MOST
+
+
+settings = {**os.environ, "DEALER_NAME": "dealer", "DEALER_PASSWORD": PASSWORD}
+with open("server.log", "w") as log:
+    server = subprocess.Popen([os.environ["PROGRAM"]], env=settings, stdout=log, stderr=log)
+    try:
+        wait_for(server)
+        check()
+    finally:
+        server.terminate()
+        server.wait()
