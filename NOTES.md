@@ -16,3 +16,25 @@
 3. No tire appears twice in one proposal.
 4. The pairs closest in wear come first, and I'm never told that there's no set when there is one.
 5. A partner's key only ever sees tires that the dealer has marked for partners, and changes nothing.
+
+## Other rules
+- Both limits include their ends: treads exactly 2.0 mm apart match, and so do 2323 and 2324.
+- A tread has at most one decimal place, from 0 to 200 mm. A finer one is refused, and not rounded.
+- No tread is too worn and no tire too old to be proposed. That's for the filter to say.
+- A date code is from 2000 or later, and one in the future is refused.
+- A size ignores case and spaces, and is otherwise taken as written, so 225/45ZR17 isn't 225/45R17.
+- In a filter or a sort, a brand ignores the case of the letters A to Z.
+- A load index is one number from 0 to 279, and a brand, a rack or a partner's name has up to 100
+  characters.
+- The closest pairs are taken first, even if other pairs would have made more sets. But a size's last
+  pair is split between two axles if that makes one more car.
+- Of equally close pairs, the deeper come first, and then the newer.
+- A proposal reserves nothing, so two callers may be offered the same tire.
+- A proposal gets 422 if over 10,000 tires pass its filter.
+- A new tire isn't for partners until it's marked, and correcting it keeps its mark.
+- All partners see the same marked tires, with all their fields, including the rack. An unmarked
+  tire gets 404, though gaps in the ids show that other tires have been entered.
+- A key belongs to its shop, and works until it's revoked or the shop is removed, even if the dealer
+  changes their password.
+- `DEALER_NAME` adds a dealer's account only the first time that the name is seen. For a lost
+  password, start with a new name. No route removes a dealer's account.

@@ -1,3 +1,84 @@
 # Tire Stock Pairing
 
-An HTTP service on Postgres that searches a used-tire dealer's stock and proposes matched sets.
+An HTTP service on Postgres for a used-tire dealer. Counter staff and partner shops search the stock
+with a filter, and it proposes matched sets for one axle or a whole car, closest in wear first.
+
+## Running it
+
+Postgres 14 or later has to be installed. This builds the server and runs it on
+http://127.0.0.1:8080, with a development database and an account for the dealer:
+
+    stet build
+    DEALER_NAME=dealer DEALER_PASSWORD='choose a long one' kit/bin/with-database tmp/main
+
+In production, build it with `stet release`, and set `DATABASE_URL`. `HOST` and `PORT` say where it
+listens, and `HOSTS` lists the names that it answers to.
+
+Log in, add two tires, and ask for an axle:
+
+    URL=http://127.0.0.1:8080
+    field() { python3 -c "import json, sys; print(json.load(sys.stdin)['$1'])"; }
+    TOKEN=$(curl -s $URL/login --json '{"name": "dealer", "password": "choose a long one"}' | field token)
+    as_dealer() { curl -s -H "Authorization: Bearer $TOKEN" "$@"; }
+
+    as_dealer $URL/tires --json '{"size": "225/45R17", "brand": "Nokian", "tread_mm": 6.5,
+      "load_index": 94, "date_code": "2324", "rack": "A1"}'
+    as_dealer $URL/tires --json '{"size": "225/45R17", "brand": "Nokian", "tread_mm": 5.8,
+      "load_index": 94, "date_code": "4823", "rack": "B4"}'
+    as_dealer -G $URL/proposals/axles --data-urlencode 'filter=size = "225/45R17" and tread_mm >= 5'
+
+Offer one of them to partners, and give a shop a key. The key is only shown once.
+
+    as_dealer -X PUT $URL/tires/1/for-partners --json '{"for_partners": true}'
+    as_dealer $URL/partners --json '{"name": "North Garage"}'
+    KEY=$(as_dealer $URL/partners/1/keys --json '{"label": "till", "password": "choose a long one"}' | field key)
+    curl -s -H "Authorization: Bearer $KEY" $URL/tires
+
+## Routes
+
+The dealer may do all that staff may, and staff all that partners may.
+
+| Who | Route | What it takes |
+|-|-|-|
+| Anyone | `POST /login` | `name`, `password` |
+| | `GET /healthz` | |
+| Partners | `GET /tires` | `?filter=`, `sort=` (as in `size,-tread_mm`), `limit=` (up to 500), and `after=` (the last page's `next`) |
+| | `GET /tires/:id` | |
+| | `GET /proposals/axles`, `GET /proposals/cars` | `?filter=`, and `limit=` for only the first sets |
+| Staff | `POST /tires`, `PATCH /tires/:id` | `size`, `brand`, `tread_mm`, `load_index`, `date_code`, `rack` |
+| | `DELETE /tires/:id`, when it's sold or scrapped | |
+| | `POST /password` | `password`, `new_password` |
+| | `POST /logout` | |
+| The dealer | `PUT /tires/:id/for-partners` | `for_partners` |
+| | `POST /staff`, `GET /staff`, `DELETE /staff/:id` | `name`, `password` |
+| | `POST /partners`, `GET /partners`, `DELETE /partners/:id` | `name` |
+| | `POST /partners/:id/keys`, `GET /partners/:id/keys`, `DELETE /partners/:id/keys/:key_id` | `label`, and the dealer's `password` |
+
+A proposal is `{"sets": […]}`. An axle is `{"tread_gap_mm": 0.7, "tires": [tire, tire]}`, and a car is
+`{"front": axle, "rear": axle}`. Send an `Idempotency-Key` header with a new tire, so that a retry
+can't add it twice.
+
+A filter can name a tire's six fields, `id` and `for_partners`, and gets 400 for any other. It has
+`=`, `!=`, `<`, `<=`, `>`, `>=`, `in`, `contains`, `starts_with`, `like`, `and`, `or`, `not` and
+parentheses. A date code is the sidewall's week and year, in quotes, and compares by age:
+
+    brand in ("Michelin", "Nokian") and load_index >= 91 and date_code >= "0123"
+
+## What's proved, and what's tested
+
+These are proved of the pairing, for any list of tires that it's given:
+- Two tires on an axle share a size, have treads within 2 mm, and have date codes within a year.
+- A car's four tires share a size, and its most worn tire is at the front.
+- Sets hold only tires from that list, and none of them twice.
+- Axles come in order of their tread gap, and cars in order of their closer axle's.
+- If two tires could share an axle, one of them is on a proposed axle that's at least as close in wear.
+- If four tires could make a car, at least one car is proposed.
+
+These are only tested, on a real Postgres where they involve it:
+- That list has just the tires that pass the filter, each once.
+- A partner's key sees only marked tires, changes nothing, and stops working when it's revoked.
+  Only the dealer marks tires and manages accounts and keys.
+- Each car has the closest pair that any car could have among the tires left, and those left at the
+  end make no car.
+- Reading sizes and date codes, applying `limit`, and writing the reply.
+- Retries, staff who act at the same time, and proposals from 10,000 tires.
