@@ -28,6 +28,36 @@ test "a partner sees a tire only while it's marked" {
   })
 }
 
+// Tires 1 to 3 are unmarked, and the 10,000 after them are marked.
+const crowded_stock: [Sql; 2] = [
+  """
+    insert into tire (size, brand, tread_mm, load_index, date_code, rack)
+    select '225/45R17', 'Nokian', 6.5, 94, '2324', 'A1' from generate_series(1, 10003)
+    """,
+  "update tire set for_partners = true where id > 3",
+]
+
+test "only marked tires count toward a partner's 422 for too many" {
+  set_time_limit(5m)
+  shop.with_server_after(crowded_stock, () => {
+    dealer = logged_in("dealer")
+    partner = partner_of(dealer)
+    (axles, cars) = ("/proposals/axles?limit=1", "/proposals/cars?limit=1")
+    expect axle_ids(partner.get(axles)) == [(4, 5)]
+    expect car_ids(partner.get(cars)) == [((6, 7), (4, 5))]
+    for path in [axles, cars] { expect dealer.get(path).text_at("code") == "too_many_tires" }
+
+    _ = mark(dealer, 1)
+    for path in [axles, cars] {
+      refusal = partner.get(path)
+      expect refusal.status() == 422 and refusal.text_at("code") == "too_many_tires"
+    }
+
+    // The tires that fail the filter don't count either.
+    expect axle_ids(propose(partner, "axles", "id <= 4")) == [(1, 4)]
+  })
+}
+
 test "a key ends when it's revoked, or with its partner" {
   with_server(() => {
     dealer = logged_in("dealer")

@@ -117,6 +117,31 @@ test "an unmarked tire changes nothing that a partner is sent" {
   })
 }
 
+test "a partner can't tell a tire that has lost its mark from one that's been sold" {
+  set_time_limit(5m)
+  two_worlds.run(with_server, worlds => {
+    dealer = logged_in("dealer")
+    partner = partner_of(dealer)
+
+    // Tire 2 ends the first page, is the closest match for tire 1, and would complete a car.
+    treads: List<shop.Hundredths> = [7, 6.9, 6, 5]
+    for tread_mm in treads { _ = mark(dealer, stock_tire(dealer, NewTire { tread_mm })) }
+    pages = ["-tread_mm", "brand,rack"].map(sort => {
+      first = "/tires?sort={sort}&limit=2"
+      "{first}&after={partner.get(first).text_at("next")}"
+    })
+
+    _ = worlds.secretly_either(
+      owner: dealer,
+      outsiders: [partner, anonymous()],
+      () => mark(dealer, 2, false),
+      () => dealer.delete("/tires/2"),
+    )
+    worlds.also_get(pages)
+    worlds.also_get(["/tires/2", "/tires?limit=3", "/proposals/axles?filter=id%3C3"])
+  })
+}
+
 fn set_up_partner(name: Str) -> Customer {
   dealer = logged_in("dealer")
   hired = hire(dealer, "{name}-clerk")

@@ -1,15 +1,19 @@
 // Helpers for tests that run the real server beside an empty database, on a simulated network. The
 // clock starts on 2027-03-01.
 import json
+import sql
 import server/db { Schema }
 import server/scenarios { Reply, TestClient, anonymous, as_user }
 import server/test_db
 import ./database
 import ./main
 
-pub fn with_server(scene: fn()) {
+pub fn with_server(scene: fn()) { with_server_after([], scene) }
+
+// The statements run after the migrations, and before the server starts.
+pub fn with_server_after(statements: [Sql], scene: fn()) {
   settings = ["DEALER_NAME=dealer", "DEALER_PASSWORD={password_of("dealer")}"]
-  test_db.run(main.main, database.Migrations.steps, settings: settings, scene)
+  test_db.run(main.main, database.Migrations.steps, settings: settings, inserts: statements, scene)
 }
 
 pub fn password_of(name: Str) -> Text { "{name} has a long password" }

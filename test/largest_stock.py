@@ -92,6 +92,17 @@ def check():
     refusal = call(token, "GET", f"/proposals/axles?filter={one_more}", status=422)
     assert refusal["code"] == "too_many_tires"
 
+    # The 19,996 unmarked tires don't count toward a partner's limit.
+    shop = call(token, "POST", "/partners", {"name": "North"}, status=201)["id"]
+    asked = {"label": "till", "password": PASSWORD}
+    key = call(token, "POST", f"/partners/{shop}/keys", asked, status=201)["key"]
+    car = call(token, "GET", f"/proposals/cars?limit=1&filter={quote('load_index = 91')}")["sets"][0]
+    marked = {tire["id"] for axle in car.values() for tire in axle["tires"]}
+    for tire_id in marked:
+        call(token, "PUT", f"/tires/{tire_id}/for-partners", {"for_partners": True})
+    [offered] = call(key, "GET", "/proposals/cars")["sets"]
+    assert {tire["id"] for axle in offered.values() for tire in axle["tires"]} == marked
+
     seen, after = set(), ""
     while after is not None:
         page = call(token, "GET", f"/tires?sort=brand,rack,-date_code&after={after}")
