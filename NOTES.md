@@ -16,6 +16,7 @@
 3. No tire appears twice in one proposal.
 4. The pairs closest in wear come first, and I'm never told that there's no set when there is one.
 5. A partner's key only ever sees tires that the dealer has marked for partners, and changes nothing.
+6. Only the dealer puts that mark on a tire or takes it off.
 
 ## Other rules
 - Both limits include their ends: treads exactly 2.0 mm apart match, and so do 2323 and 2324.

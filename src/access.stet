@@ -33,6 +33,10 @@ pub Dealer is verbs.Caller<Text> {
   checks = ["dealer"]
 
   fn admit(take by: Staff<Text>, _given: (), edit _tx: verbs.NoDatabase) -> Dealer {
+    // Counter staff are refused, and the dealer never is.
+    claim if (old by).role <= Role.counter.rank { fails }
+    claim if (old by).role == Role.dealer.rank { succeeds }
+
     if Role.of_rank(by.role) != :dealer { fail error.forbidden() }
     Dealer { staff: by }
   }
@@ -60,11 +64,20 @@ pub Tires is row_ids.Table {
   fn column() -> row_ids.Column { Tires.whole().ids_in("id") }
 }
 
-pub fn all_tires(_: Staff<Text>) -> sql.Writable<Tires, sql.Everyone> { Tires.rows() }
+// A write to these rows fails with 403 if it changes a mark, or adds a tire that has one. The
+// subquery sees the table as it was before the write.
+pub fn all_tires<C>(_: Staff<C>) -> sql.Writable<Tires, sql.Everyone> {
+  Tires.rows().restrict_to("true", after_write: """
+    for_partners = exists (select 1 from {Tires.rows()} was where was.id = tire.id and was.for_partners)
+    """)
+}
+
+// The only way to change a mark.
+pub fn markable_tires(_: Dealer) -> sql.Writable<Tires, sql.Everyone> { Tires.rows() }
 
 // The only way to read tires without being staff.
 pub fn visible_tires(searcher: Searcher) -> sql.Rows<Tires> {
-  if searcher.staff is some(staff) { return all_tires(staff).read_only() }
+  if searcher.staff is not none { return Tires.rows().read_only() }
   Tires.rows().where("for_partners").read_only()
 }
 

@@ -1,4 +1,6 @@
+import server/db
 import server/scenarios { anonymous }
+import server/test_db
 import ./shop {
   NewTire, axle_ids, car_ids, found_ids, hire, logged_in, mark, new_partner, partner_of, propose,
   request_key, search, stock_tire, with_key, with_server,
@@ -103,5 +105,43 @@ test "a key only searches, and counter staff don't manage partners" {
       expect anonymous().call(method, path, "").status() == 401
       if for_dealer.has(route) { expect ann.call(method, path, "").status() == 403 }
     }
+  })
+}
+
+type Careless = mark_one | unmark_one | add_marked | renumber_marked | flip_all
+
+// What a route for counter staff might send by mistake. Tire 1 is marked, and tire 2 isn't.
+fn Careless.send(self, staff: Staff<()>) {
+  tires = all_tires(staff)
+  db.transaction(tx => {
+    _ = match self {
+      :mark_one => tx.execute("update {tires} set for_partners = true where id = 2")
+      :unmark_one => tx.execute("update {tires} set for_partners = false where id = 1")
+      :add_marked => tx.execute("""
+        insert into {tires} (size, brand, tread_mm, load_index, date_code, rack, for_partners)
+        values ('225/45R17', 'Nokian', 6.5, 94, '2324', 'A1', true)
+        """)
+      :renumber_marked => tx.execute("update {tires} set id = 9 where id = 1")
+      :flip_all => tx.execute("update {tires} set for_partners = not for_partners")
+    }
+  })
+}
+
+test "no statement on the staff's rows can change a mark" {
+  with_server(() => {
+    dealer = logged_in("dealer")
+    for _ in 0..2 { _ = stock_tire(dealer) }
+    _ = mark(dealer, 1)
+    before = dealer.get("/tires").body
+
+    with db.Pool = db.new_pool(), db.Db = test_db.of_scene() {
+      http.as_staff(Role.counter.rank, staff => {
+        for careless in Careless.all {
+          expect careless.send(staff) fails error.Error { status: 403, .. }
+        }
+      })
+    }
+
+    expect dealer.get("/tires").body == before
   })
 }

@@ -1,4 +1,5 @@
 // Tests of the whole server, with generated stock, filters and requests.
+import sql
 import server/access_test { Customer }
 import server/request_search
 import server/scenarios { TestClient, anonymous, as_user }
@@ -142,6 +143,20 @@ test "a partner can't tell a tire that has lost its mark from one that's been so
   })
 }
 
+// Staff may sell a marked tire, so no query of the tires themselves would stay the same for them.
+// This logs each write of a mark instead, even if the tire that's tried has that mark already.
+const log_marks: Sql = """
+  create table mark_write (tire_id bigint not null);
+  create function log_mark_write() returns trigger language plpgsql as $$
+    begin insert into mark_write values (new.id); return null; end $$;
+  create trigger added_with_mark after insert on tire for each row
+    when (new.for_partners) execute function log_mark_write();
+  create trigger mark_set after update of id, for_partners on tire for each row
+    execute function log_mark_write()
+  """
+
+fn with_marks_logged(scene: fn()) { shop.with_server_after([log_marks], scene) }
+
 fn set_up_partner(name: Str) -> Customer {
   dealer = logged_in("dealer")
   hired = hire(dealer, "{name}-clerk")
@@ -162,14 +177,18 @@ fn set_up_partner(name: Str) -> Customer {
       (clerk, "/partners/*"),
       (clerk, "/staff/*"),
     ],
-    never_changes: [([partner], "select * from tire"), ([partner, clerk], "select * from partner")],
+    never_changes: [
+      ([partner], "select * from tire"),
+      ([partner, clerk], "select * from partner"),
+      ([partner, clerk], "select * from mark_write"),
+    ],
     never_sees: [([partner], "select brand from tire where not for_partners")],
   }
 }
 
-test "no route lets a partner change the stock or see an unmarked tire" {
+test "no route lets a partner change the stock or see an unmarked tire, or a clerk change a mark" {
   set_time_limit(5m)
-  access_test.run(with_server, set_up_partner, [:shared("/*")], read_rows: test_db.rows)
+  access_test.run(with_marks_logged, set_up_partner, [:shared("/*")], read_rows: test_db.rows)
 }
 
 test "no request gets a 500" (seed: request_search.Seed) {

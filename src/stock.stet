@@ -65,7 +65,7 @@ data Mark is Json { for_partners: Bool }
 
 fn mark_tire(dealer: Dealer, edit tx: Tx, id: Int, mark: Mark) -> Tire {
   error.found(tx.execute_one<Tire>("""
-    update {access.all_tires(dealer.staff)} set for_partners = {mark.for_partners} where id = {id}
+    update {access.markable_tires(dealer)} set for_partners = {mark.for_partners} where id = {id}
     returning *
     """))
 }

@@ -73,6 +73,27 @@ test "only the dealer marks a tire for partners" {
   })
 }
 
+test "a correction doesn't bring back a mark that the dealer takes off meanwhile" {
+  with_server(() => {
+    dealer = logged_in("dealer")
+    (ann, id) = (hire(dealer, "ann"), stock_tire(dealer))
+    _ = mark(dealer, id)
+    statuses = simulate(only: [], () => tasks.map_index(2, i => {
+      reply = if i == 0 {
+        ann.patch("/tires/{id}", `{"rack":"B2"}`)
+      } else {
+        mark(dealer, id, false)
+      }
+
+      reply.status()
+    }))
+
+    expect statuses == [200, 200]
+    saved = dealer.get("/tires/{id}")
+    expect saved.text_at("rack") == "B2" and saved.json_at("for_partners") == "false"
+  })
+}
+
 test "when two people sell a tire at once, only one succeeds" {
   with_server(() => {
     dealer = logged_in("dealer")
