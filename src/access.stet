@@ -75,7 +75,7 @@ pub fn all_tires<C>(_: Staff<C>) -> sql.Writable<Tires, sql.Everyone> {
 // The only way to change a mark.
 pub fn markable_tires(_: Dealer) -> sql.Writable<Tires, sql.Everyone> { Tires.rows() }
 
-// The only way to read tires without being staff.
+// The only way to read tires without being staff. search.stet checks the rows that it gives.
 pub fn visible_tires(searcher: Searcher) -> sql.Rows<Tires> {
   if searcher.staff is not none { return Tires.rows().read_only() }
   Tires.rows().where("for_partners").read_only()

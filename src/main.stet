@@ -10,6 +10,7 @@ import server/http
 import server/members
 import server/session
 import server/session_sql
+import server/tables
 import ./access { Role }
 import ./database
 import ./partners
@@ -18,7 +19,30 @@ import ./search
 import ./staff
 import ./stock
 
+// A statement gets its rows from one of these. Each takes the dealer or staff, apart from
+// `visible_tires`.
+claim never uses tables.Shared.rows except [
+  access.all_tires,
+  access.markable_tires,
+  access.partners,
+  access.visible_tires,
+]
+
+claim never uses tables.Shared.whole except [access.Tires.column, access.Partners.column]
+
+// So a partner's tires come from one of these two, which claim that each of them is marked.
+claim never uses access.visible_tires except [search.find_page, search.show_tire]
+
 fn add_routes(edit router: http.Router<Text>) {
+  // Only staff may call a route that writes, unless it's about the caller's own login.
+  claim before http.Router.adds(_, route, _) {
+    not route.writes
+      or route.entry is :staff
+      or route.text == "POST /login"
+      or route.text == "POST /logout"
+      or route.text == "POST /password"
+  }
+
   staff.add_routes(edit router)
   partners.add_routes(edit router)
   stock.add_routes(edit router)

@@ -46,8 +46,8 @@ fn car_view(car: Car) -> CarView {
 
 // Pairing favors the earlier of tires that are equally close, so the best tires go first.
 fn candidates(searcher: Searcher, filter: Str) -> List<Tire> {
-  query = search.matching(searcher, filter, sort: "-tread_mm,-date_code,id")
-  page = query.page<Tire>(db.PageRequest { limit: max_candidates })
+  best_first = "-tread_mm,-date_code,id"
+  page = search.find_page(searcher, filter, best_first, db.PageRequest { limit: max_candidates })
   if page.next is not none {
     fail error.new(
       422,

@@ -1,7 +1,7 @@
 // Searching the stock with a client's filter.
 import error
 import filters { Filter, Operand, Value }
-import server/db { Page, Tx }
+import server/db { Page, PageRequest, Tx }
 import server/db_query
 import server/http
 import server/owned
@@ -19,15 +19,44 @@ pub fn add_routes(edit router: http.Router<Text>) {
 data Search is http.Query { filter: Text = "", sort: Text = "" }
 
 fn list_tires(searcher: Searcher, search: Search, paging: owned.Wanted<500>) -> Page<Tire> {
-  matching(searcher, search.filter, search.sort).page<Tire>(paging.page())
+  claim if succeeds and searcher.staff is none {
+    every one in result.items { one.for_partners }
+  }
+
+  find_page(searcher, search.filter, search.sort, paging.page())
 }
 
 fn show_tire(searcher: Searcher, edit tx: Tx, id: Int) -> Tire {
-  error.found(tx.find<Tire>(access.visible_tires(searcher), id))
+  claim if succeeds and searcher.staff is none { result.for_partners }
+
+  found = error.found(tx.find<Tire>(access.visible_tires(searcher), id))
+  confirm_visible(searcher, found)
+  found
 }
 
-// The tires that the caller may see and that pass the filter. A blank filter passes them all.
-pub fn matching(searcher: Searcher, filter: Str, sort: Str) -> db_query.Query {
+// A page of the tires that the caller may see and that pass the filter.
+pub fn find_page(searcher: Searcher, filter: Str, sort: Str, wanted: PageRequest) -> Page<Tire> {
+  claim if succeeds and searcher.staff is none {
+    every one in result.items { one.for_partners }
+  }
+
+  page = matching(searcher, filter, sort).page<Tire>(wanted)
+  for one in page.items { confirm_visible(searcher, one) }
+  page
+}
+
+// The SQL already leaves out unmarked tires, but no proof can see that. This fails the request
+// instead of dropping the tire, since a short page would give it away and hide the bug.
+fn confirm_visible(searcher: Searcher, one: Tire) {
+  claim fails == (searcher.staff is none and not one.for_partners)
+
+  if searcher.staff is none and not one.for_partners {
+    fail error.other("a partner's search found an unmarked tire")
+  }
+}
+
+// A blank filter passes every tire.
+fn matching(searcher: Searcher, filter: Str, sort: Str) -> db_query.Query {
   wanted = if filter.is_blank() { filters.everything() } else { filters.parse(filter) }
   if not has_sound_date_codes(wanted) {
     fail error.bad_request(
