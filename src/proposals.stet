@@ -1,14 +1,12 @@
 // The routes that propose sets. A proposal reserves nothing.
 import error
-import json { Json }
 import server/db
 import server/http { Request }
 import server/verbs { Verbs }
 import ./access { Searcher }
-import ./axle { Axle }
-import ./car { Car }
+import ./replies { AxleProposal, CarProposal, SetCount }
 import ./search
-import ./tire { Millimetres, Tire }
+import ./tire { Tire }
 
 pub fn add_routes(edit router: http.Router<Text>) {
   // Pairing a very large stock takes a second or two, and gives way to other requests.
@@ -21,28 +19,7 @@ pub fn add_routes(edit router: http.Router<Text>) {
 // The work grows with the square of this. A dealer has some hundreds.
 const max_candidates = 10_000
 
-type SetCount = Int where it >= 1
-
-// With no limit, a proposal has every set that was found.
 data Wanted is http.Query { filter: Text = "", limit: SetCount? = none }
-
-data AxleView is Json { tread_gap_mm: Millimetres, tires: List<Tire> }
-data AxleProposal is Json { sets: List<AxleView> }
-data CarView is Json { front: AxleView, rear: AxleView }
-data CarProposal is Json { sets: List<CarView> }
-
-fn axle_view(axle: Axle) -> AxleView {
-  claim result.tires == [axle.left, axle.right]
-
-  AxleView { tread_gap_mm: Millimetres.units(axle.gap()), tires: [axle.left, axle.right] }
-}
-
-fn car_view(car: Car) -> CarView {
-  claim result.front.tires == [car.front.left, car.front.right]
-  claim result.rear.tires == [car.rear.left, car.rear.right]
-
-  CarView { front: axle_view(car.front), rear: axle_view(car.rear) }
-}
 
 // Pairing favors the earlier of tires that are equally close, so the best tires go first.
 fn candidates(searcher: Searcher, filter: Str) -> List<Tire> {
@@ -61,16 +38,10 @@ fn candidates(searcher: Searcher, filter: Str) -> List<Tire> {
 
 fn propose_axles(searcher: Searcher, request: Request, wanted: Wanted) -> AxleProposal {
   stock = candidates(searcher, wanted.filter)
-  request.compute(() => {
-    axles = axle.pair_up(stock).axles
-    AxleProposal { sets: axles.first_items(wanted.limit else axles.size).map(axle_view) }
-  })
+  request.compute(() => replies.axle_proposal(stock, wanted.limit))
 }
 
 fn propose_cars(searcher: Searcher, request: Request, wanted: Wanted) -> CarProposal {
   stock = candidates(searcher, wanted.filter)
-  request.compute(() => {
-    cars = car.match_cars(stock)
-    CarProposal { sets: cars.first_items(wanted.limit else cars.size).map(car_view) }
-  })
+  request.compute(() => replies.car_proposal(stock, wanted.limit))
 }
