@@ -21,8 +21,67 @@ const max_candidates = 10_000
 
 data Wanted is http.Query { filter: Text = "", limit: SetCount? = none }
 
+fn propose_axles(searcher: Searcher, request: Request, wanted: Wanted) -> AxleProposal {
+  claim if succeeds {
+    any candidates(by, filter) returned stock {
+      identical(by, searcher)
+        and filter == wanted.filter
+        and result == replies.axle_proposal(stock, wanted.limit)
+    }
+  }
+
+  claim if succeeds { may_offer(searcher, result.tires()) }
+
+  stock = candidates(searcher, wanted.filter)
+  proposal = request.compute(() => replies.axle_proposal(stock, wanted.limit))
+  prove replies.is_drawn_from(proposal.tires(), stock)  // This saves the proof a long search.
+  proposal
+}
+
+fn propose_cars(searcher: Searcher, request: Request, wanted: Wanted) -> CarProposal {
+  claim if succeeds {
+    any candidates(by, filter) returned stock {
+      identical(by, searcher)
+        and filter == wanted.filter
+        and result == replies.car_proposal(stock, wanted.limit)
+    }
+  }
+
+  claim if succeeds { may_offer(searcher, result.tires()) }
+
+  stock = candidates(searcher, wanted.filter)
+  proposal = request.compute(() => replies.car_proposal(stock, wanted.limit))
+  prove replies.is_drawn_from(proposal.tires(), stock)  // This saves the proof a long search.
+  proposal
+}
+
+// No id is there twice, and a partner is only offered marked tires.
+spec fn may_offer(searcher: Searcher, tires: [Tire]) -> Bool {
+  tires.all_distinct(one => one.id)
+    and if searcher.staff is none {
+      every one in tires { one.for_partners }
+    }
+}
+
 // Pairing favors the earlier of tires that are equally close, so the best tires go first.
 fn candidates(searcher: Searcher, filter: Str) -> List<Tire> {
+  // The caller's own search is all that it reads, so nothing else can count toward the 422.
+  claim never uses db.Db except [search.find_page]
+  claim search.find_page.calls.size == 1
+  claim before search.find_page(by, asked, _, wanted) {
+    identical(by, searcher) and asked == filter and wanted.after is none and wanted.limit == 10_000
+  }
+
+  claim every search.find_page(_, _, _, _) returned page {
+    if page.next is none and page.items.all_distinct(one => one.id) {
+      succeeds and result == page.items
+    } else {
+      fails
+    }
+  }
+
+  claim if succeeds { may_offer(searcher, result) }
+
   best_first = "-tread_mm,-date_code,id"
   page = search.find_page(searcher, filter, best_first, db.PageRequest { limit: max_candidates })
   if page.next is not none {
@@ -33,15 +92,24 @@ fn candidates(searcher: Searcher, filter: Str) -> List<Tire> {
     )
   }
 
+  // A join could repeat a row, and that tire would then be paired with itself.
+  if not has_distinct_ids(page.items) { fail error.other("a search found a tire twice") }
+
   page.items
 }
 
-fn propose_axles(searcher: Searcher, request: Request, wanted: Wanted) -> AxleProposal {
-  stock = candidates(searcher, wanted.filter)
-  request.compute(() => replies.axle_proposal(stock, wanted.limit))
-}
+fn has_distinct_ids(tires: [Tire]) -> Bool {
+  claim result == tires.all_distinct(one => one.id)
 
-fn propose_cars(searcher: Searcher, request: Request, wanted: Wanted) -> CarProposal {
-  stock = candidates(searcher, wanted.filter)
-  request.compute(() => replies.car_proposal(stock, wanted.limit))
+  var seen = Set<Int>()
+  for done, one in tires {
+    invariant every id in seen {
+      any i in 0..done { tires[i].id.value == id }
+    }
+
+    if seen.has(one.id.value) { return false }
+    seen.add(one.id.value)
+  }
+
+  true
 }
