@@ -37,13 +37,41 @@ pub fn match_cars(stock: [Tire]) -> List<Car> {
 
   // If any four tires could make a car, then a car is found.
   claim if result.is_empty() { has_no_car(stock) }
+  claim takes_closest_first(result, stock)
 
   pairing = axle.pair_up(stock)
   joined = join_by_size(pairing.axles)
-  var cars = joined.cars + split_each(joined.lone_axles, pairing.unpaired)
-  prove if cars.is_empty() { has_no_car(stock) } by { no_car_is_missed(stock, pairing) }
+  split = split_each(joined.lone_axles, pairing.unpaired)
+  proof no_car_is_missed(stock, pairing, joined, split)
+
+  var cars = joined.cars + split
+  spec unsorted = cars
   cars.sort_by(car => car.gaps())
+  proof closest_come_first(unsorted, cars, stock)
   cars
+}
+
+// If four tires could make a car, and none of them is on the first `taken` cars, then there's a
+// next car, and it has a pair that's at least as close in wear as theirs.
+spec fn takes_closest_first(cars: [Car], stock: [Tire]) -> Bool {
+  every taken in 0..=cars.size {
+    every a in stock {
+      every b in stock {
+        every c in stock {
+          every d in stock {
+            if could_be_car(a, b, c, d)
+                and every i in 0..taken { not cars[i].uses_any(a, b, c, d) } {
+              taken < cars.size and cars[taken].gaps().0 <= axle.tread_gap(a, b)
+            }
+          }
+        }
+      }
+    }
+  }
+}
+
+spec fn Car.uses_any(self, a: Tire, b: Tire, c: Tire, d: Tire) -> Bool {
+  @uses(a) + @uses(b) + @uses(c) + @uses(d) > 0
 }
 
 spec fn has_no_car(stock: [Tire]) -> Bool {
@@ -76,7 +104,9 @@ fn join_by_size(axles: [Axle]) -> Joined {
       == axles.sum(pair => pair.uses(one))
   }
 
-  claim if result.cars.is_empty() { result.lone_axles == axles and has_one_per_size(axles) }
+  claim result.lone_axles.all_distinct(pair => pair.left.size)
+  claim result.has_each(axles)
+  claim if is_closest_first(axles) { are_wider(result.lone_axles, result.cars) }
 
   var cars = List<Car>(), lone_axles = List<Axle>()
   for done, next in axles {
@@ -84,6 +114,16 @@ fn join_by_size(axles: [Axle]) -> Joined {
       cars.sum(car => car.uses(one)) + lone_axles.sum(pair => pair.uses(one))
         == axles[..done].sum(pair => pair.uses(one))
     }
+
+    invariant lone_axles.all_distinct(pair => pair.left.size)
+    invariant every i in 0..done { lone_axles.has(axles[i]) or is_on_a_car(axles[i], cars) }
+    invariant if is_closest_first(axles) {
+      every car in cars {
+        every i in done..axles.size { car.gaps().0 <= axles[i].gap() }
+      }
+    }
+
+    invariant if is_closest_first(axles) { are_wider(lone_axles, cars) }
 
     if lone_axles.find_where(other => other.left.size == next.left.size) is some(at) {
       cars.push(car_of(lone_axles.remove(at), next))
@@ -103,14 +143,19 @@ fn split_each(lone_axles: [Axle], unpaired: [Tire]) -> List<Car> {
       <= lone_axles.sum(pair => pair.uses(one)) + unpaired.count_of(one)
   }
 
-  claim if result.is_empty() {
-    every lone in lone_axles { not can_split(lone, unpaired) }
+  claim if lone_axles.all_distinct(pair => pair.left.size) {
+    every lone in lone_axles { is_split_closest(lone, unpaired, result) }
   }
 
   var cars = List<Car>(), spares = copy unpaired
   for done, lone in lone_axles {
-    invariant if cars.is_empty() {
-      spares == unpaired and every i in 0..done { not can_split(lone_axles[i], unpaired) }
+    // Only an axle of its own size takes a spare.
+    invariant every one in unpaired {
+      spares.has(one) or any i in 0..done { lone_axles[i].left.size == one.size }
+    }
+
+    invariant if lone_axles.all_distinct(pair => pair.left.size) {
+      every i in 0..done { is_split_closest(lone_axles[i], unpaired, cars) }
     }
 
     invariant every one: Tire {
@@ -130,18 +175,33 @@ fn split_each(lone_axles: [Axle], unpaired: [Tire]) -> List<Car> {
 // Returns the positions of a spare for the axle's left tire, and of another for its right one.
 fn closest_spares(lone: Axle, spares: [Tire]) -> (Size, Size)? {
   claim if result is some((i, j)) { fits(lone, spares, i, j) }
-  claim if can_split(lone, spares) { result is not none }
+  claim every x in spares {
+    every y in spares {
+      if can_split(lone, x, y) {
+        result is some((i, j)) and split_gap(lone, spares[i], spares[j]) <= split_gap(lone, x, y)
+      }
+    }
+  }
 
   var choices = List<(Size, Size)>()
   for i, for_left in spares {
     invariant every (x, y) in choices { fits(lone, spares, x, y) }
+    invariant every x in 0..i {
+      every y in 0..spares.size {
+        if fits(lone, spares, x, y) { choices.has((x, y)) }
+      }
+    }
 
     if not can_share_axle(lone.left, for_left) { continue }
     for j, for_right in spares {
-      invariant if choices.is_empty() {
-        (every x in 0..i {
-          every y in 0..spares.size { not fits(lone, spares, x, y) }
-        }) and every y in 0..j { not fits(lone, spares, i, y) }
+      invariant every x in 0..i {
+        every y in 0..spares.size {
+          if fits(lone, spares, x, y) { choices.has((x, y)) }
+        }
+      }
+
+      invariant every y in 0..j {
+        if fits(lone, spares, i, y) { choices.has((i, y)) }
       }
 
       if i != j and can_share_axle(lone.right, for_right) { choices.push((i, j)) }

@@ -1,11 +1,32 @@
-// Why `match_cars` finds a car whenever there is one.
+// Why each car that `match_cars` proposes has the closest pair that's left.
 part of car
 
-spec fn has_one_per_size(axles: [Axle]) -> Bool {
-  every p in axles {
-    every q in axles { p == q or p.left.size != q.left.size }
+// ## Joining
+
+spec fn is_closest_first(axles: [Axle]) -> Bool {
+  every j in 0..axles.size {
+    every i in 0..j { axles[i].gap() <= axles[j].gap() }
   }
 }
+
+spec fn is_on_a_car(pair: Axle, cars: [Car]) -> Bool {
+  any car in cars { car.front == pair or car.rear == pair }
+}
+
+spec fn Joined.has_each(self, axles: [Axle]) -> Bool {
+  every pair in axles { @lone_axles.has(pair) or is_on_a_car(pair, @cars) }
+}
+
+// No axle is left over while a car of its size has only wider gaps.
+spec fn are_wider(lone_axles: [Axle], cars: [Car]) -> Bool {
+  every lone in lone_axles {
+    every car in cars {
+      if car.front.left.size == lone.left.size { car.gaps().0 <= lone.gap() }
+    }
+  }
+}
+
+// ## Splitting
 
 spec fn fits(lone: Axle, spares: [Tire], i: Int, j: Int) -> Bool {
   i != j
@@ -15,55 +36,147 @@ spec fn fits(lone: Axle, spares: [Tire], i: Int, j: Int) -> Bool {
     and can_share_axle(lone.right, spares[j])
 }
 
-spec fn can_split(lone: Axle, spares: [Tire]) -> Bool {
-  any i in 0..spares.size {
-    any j in 0..spares.size { fits(lone, spares, i, j) }
+spec fn can_split(lone: Axle, for_left: Tire, for_right: Tire) -> Bool {
+  for_left != for_right
+    and can_share_axle(lone.left, for_left)
+    and can_share_axle(lone.right, for_right)
+}
+
+// The gap of the closer axle that a split would make.
+spec fn split_gap(lone: Axle, for_left: Tire, for_right: Tire) -> Int {
+  min(axle.tread_gap(lone.left, for_left), axle.tread_gap(lone.right, for_right))
+}
+
+// However the axle could be split, one of the cars splits it at least as closely.
+spec fn is_split_closest(lone: Axle, spares: [Tire], cars: [Car]) -> Bool {
+  every x in spares {
+    every y in spares {
+      if can_split(lone, x, y) {
+        any car in cars {
+          car.uses(lone.left) > 0 and car.gaps().0 <= split_gap(lone, x, y)
+        }
+      }
+    }
   }
 }
 
-spec fn is_stuck(stock: [Tire], pairing: Pairing) -> Bool {
-  axle.misses_no_pair(pairing.axles, stock, axle.max_tread_gap + 1)
-    and has_one_per_size(pairing.axles)
-    and (every lone in pairing.axles { not can_split(lone, pairing.unpaired) })
-    and every one in stock {
-      pairing.unpaired.has(one) or any pair in pairing.axles { pair.uses(one) > 0 }
-    }
+// ## All of the cars
+
+// A car takes one of the four tires, and has a pair that's at least as close as the first two.
+spec fn has_rival(cars: [Car], a: Tire, b: Tire, c: Tire, d: Tire) -> Bool {
+  any car in cars {
+    car.uses_any(a, b, c, d) and car.gaps().0 <= axle.tread_gap(a, b)
+  }
 }
 
-proof fn no_car_is_missed(stock: [Tire], pairing: Pairing) {
-  require is_stuck(stock, pairing)
-  claim has_no_car(stock)
+spec fn misses_no_car(cars: [Car], stock: [Tire]) -> Bool {
+  every a in stock {
+    every b in stock {
+      every c in stock {
+        every d in stock {
+          if could_be_car(a, b, c, d) { has_rival(cars, a, b, c, d) }
+        }
+      }
+    }
+  }
+}
+
+// What pairing, joining and splitting each claim.
+spec fn are_matched(stock: [Tire], pairing: Pairing, joined: Joined, split: [Car]) -> Bool {
+  axle.misses_no_pair(pairing.axles, stock, axle.max_tread_gap + 1)
+    and (every one in stock {
+      pairing.unpaired.has(one) or any pair in pairing.axles { pair.uses(one) > 0 }
+    })
+    and joined.has_each(pairing.axles)
+    and joined.lone_axles.all_distinct(pair => pair.left.size)
+    and are_wider(joined.lone_axles, joined.cars)
+    and every lone in joined.lone_axles { is_split_closest(lone, pairing.unpaired, split) }
+}
+
+proof fn no_car_is_missed(stock: [Tire], pairing: Pairing, joined: Joined, split: [Car]) {
+  require are_matched(stock, pairing, joined, split)
+  claim misses_no_car(joined.cars + split, stock)
 
   prove every a in stock {
     every b in stock {
       every c in stock {
-        every d in stock { not could_be_car(a, b, c, d) }
+        every d in stock {
+          if could_be_car(a, b, c, d) { has_rival(joined.cars + split, a, b, c, d) }
+        }
       }
     }
   } by {
-    not_a_car(stock, pairing, a, b, c, d)
+    find_rival(stock, pairing, joined, split, a, b, c, d)
+    prove has_rival(joined.cars, a, b, c, d) or has_rival(split, a, b, c, d)
   }
 }
 
-// Each of a car's two pairs has a tire on its size's only axle, and the other two are spares. So
-// that axle could be split.
-proof fn not_a_car(stock: [Tire], pairing: Pairing, a: Tire, b: Tire, c: Tire, d: Tire) {
-  require is_stuck(stock, pairing)
-  require stock.has(a), stock.has(b), stock.has(c), stock.has(d)
-  claim not could_be_car(a, b, c, d)
+proof fn find_rival(
+  stock: [Tire],
+  pairing: Pairing,
+  joined: Joined,
+  split: [Car],
+  a: Tire,
+  b: Tire,
+  c: Tire,
+  d: Tire,
+) {
+  require are_matched(stock, pairing, joined, split)
+  require stock.has(a), stock.has(b), stock.has(c), stock.has(d), could_be_car(a, b, c, d)
+  claim has_rival(joined.cars, a, b, c, d) or has_rival(split, a, b, c, d)
 
-  if could_be_car(a, b, c, d) {
-    prove any pair in pairing.axles { pair.uses(a) + pair.uses(b) > 0 }
-    prove any pair in pairing.axles { pair.uses(c) + pair.uses(d) > 0 }
-    if pairing.axles.first_where(pair => pair.uses(a) + pair.uses(b) > 0) is some(lone) {
+  // Some axle with `a` or `b` on it is at least as close as they are.
+  spec gap = axle.tread_gap(a, b)
+  prove any pair in pairing.axles { pair.uses(a) + pair.uses(b) > 0 and pair.gap() <= gap }
+  if pairing.axles.first_where(pair => pair.uses(a) + pair.uses(b) > 0 and pair.gap() <= gap)
+      is some(lone) {
+    if is_on_a_car(lone, joined.cars) {
+      prove has_rival(joined.cars, a, b, c, d)
+    } else if joined.cars.first_where(car => car.uses_any(a, b, c, d)) is some(car) {
+      // That axle was left over, so the cars of its size are closer still.
+      prove joined.lone_axles.has(lone) and car.front.left.size == lone.left.size
+      prove car.gaps().0 <= gap
+      prove has_rival(joined.cars, a, b, c, d)
+    } else {
+      // Otherwise it's the only axle with any of the four, so it has one tire from each of their
+      // pairs, and the other two are spares.
+      prove joined.lone_axles.has(lone)
+      prove every pair in pairing.axles {
+        if pair.uses(a) + pair.uses(b) + pair.uses(c) + pair.uses(d) > 0 { pair == lone }
+      } by {
+        prove not is_on_a_car(pair, joined.cars)
+        prove joined.lone_axles.has(pair) and pair.left.size == lone.left.size
+      }
+
+      prove any pair in pairing.axles { pair.uses(c) + pair.uses(d) > 0 }
       prove lone.uses(c) + lone.uses(d) > 0
       spec first = if lone.uses(a) > 0 { b } else { a }
       spec second = if lone.uses(c) > 0 { d } else { c }
+      prove lone.uses(first) == 0 and lone.uses(second) == 0
       prove pairing.unpaired.has(first) and pairing.unpaired.has(second)
-      if pairing.unpaired.find(first) is some(i) and pairing.unpaired.find(second) is some(j) {
-        // These two spares are the split that `is_stuck` rules out.
-        prove fits(lone, pairing.unpaired, i, j) or fits(lone, pairing.unpaired, j, i)
+      prove is_split_closest(lone, pairing.unpaired, split)
+      if lone.left == a or lone.left == b {
+        prove can_split(lone, first, second) and split_gap(lone, first, second) <= gap
+      } else {
+        prove can_split(lone, second, first) and split_gap(lone, second, first) <= gap
       }
+
+      prove any car in split { car.uses(lone.left) > 0 and car.gaps().0 <= gap }
+      prove has_rival(split, a, b, c, d)
     }
   }
+}
+
+// Four tires' rival can't be among the cars that are taken, so it's the next car or a later one.
+proof fn closest_come_first(unsorted: [Car], cars: [Car], stock: [Tire]) {
+  require misses_no_car(unsorted, stock), is_permutation(cars, unsorted)
+  require every j in 0..cars.size {
+    every i in 0..j { cars[i].gaps().0 <= cars[j].gaps().0 }
+  }
+
+  claim takes_closest_first(cars, stock)
+  claim if cars.size == 0 { has_no_car(stock) }
+
+  prove every car in unsorted { cars.has(car) }
+  prove misses_no_car(cars, stock)
 }
