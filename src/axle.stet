@@ -47,7 +47,11 @@ pub fn Axle.new(take left: Tire, take right: Tire) -> Axle {
   Axle { left, right }
 }
 
-pub fn Axle.gap(self) -> Int { tread_gap(@left, @right) }
+pub fn Axle.gap(self) -> Int {
+  claim result == (@left.tread_mm.units - @right.tread_mm.units).abs()
+
+  tread_gap(@left, @right)
+}
 
 // How many of the axle's two places this tire fills.
 pub spec fn Axle.uses(self, one: Tire) -> Int {

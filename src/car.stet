@@ -7,7 +7,8 @@ import ./tire { Tire, Tread }
 pub type Car { pub readonly front: Axle, pub readonly rear: Axle }
   claim @front.left.size == @rear.left.size
   // Worn tires at the rear make a car spin in the wet.
-  claim least_tread(@rear) >= least_tread(@front)
+  claim min(@rear.left.tread_mm, @rear.right.tread_mm)
+    >= min(@front.left.tread_mm, @front.right.tread_mm)
 
 fn least_tread(pair: Axle) -> Tread { min(pair.left.tread_mm, pair.right.tread_mm) }
 
@@ -23,6 +24,9 @@ fn car_of(take a: Axle, take b: Axle) -> Car {
 
 // The tread gaps of its two axles, with the smaller first. Cars are ranked by this.
 pub fn Car.gaps(self) -> (Int, Int) {
+  claim result.0 <= result.1
+  claim result == (@front.gap(), @rear.gap()) or result == (@rear.gap(), @front.gap())
+
   (min(@front.gap(), @rear.gap()), max(@front.gap(), @rear.gap()))
 }
 

@@ -65,11 +65,24 @@ pub DateCode is FromText {
   misfit = "must be a week and a year in four digits, such as \"2324\""
 
   fn read(text: Str) -> DateCode? {
+    claim (result is not none)
+      == (text.size == 4
+        and (every byte in text.bytes { '0' <= byte <= '9' })
+        and 1 <= two_digits(text, 0) <= 53)
+    claim if result is some(code) {
+      code.week == two_digits(text, 0) and code.year == 2000 + two_digits(text, 2)
+    }
+
     if text.size != 4 { return none }
     digits = try Int.of(try text.to_u64())
     DateCode { year: 2000 + digits % 100, week: try Week.of(digits / 100) }
   }
 }
+
+spec fn two_digits(text: [u8], at: Int) -> Int { (text[at] - '0') * 10 + (text[at + 1] - '0') }
+
+// So a tire's date is the same in the database and in a reply as when it was entered.
+pub proof fn date_code_reads_back(code: DateCode) { claim DateCode.read(code.text()) == code }
 
 // Makers number their weeks in different ways, so a week may begin up to six days earlier than
 // counting from January 1 would have it.
