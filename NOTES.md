@@ -25,6 +25,8 @@
 - A date code is from 2000 or later, and one in the future is refused.
 - A size ignores case and spaces, and is otherwise taken as written, so 225/45ZR17 isn't 225/45R17.
 - In a filter or a sort, a brand ignores the case of the letters A to Z.
+- A rack's case counts, even if it's compared with a brand. But `contains`, `starts_with` and `like`
+  ignore the case of A to Z in any field.
 - A load index is one number from 0 to 279, and a brand, a rack or a partner's name has up to 100
   characters.
 - The closest pairs are taken first, even if other pairs would have made more sets. But a size's last

@@ -1,4 +1,4 @@
-import ./samples { Drawn, is_match, sample, stock_of, wear_apart }
+import ./samples { Drawn, closest_gap_on_a_car, is_match, sample, stock_of, wear_apart }
 
 fn Car.tires(self) -> List<Tire> { [@front.left, @front.right, @rear.left, @rear.right] }
 
@@ -46,20 +46,6 @@ test "a split takes the closest spares" {
   ]
 
   expect car_ids(stock) == [[2, 5, 1, 4]]
-}
-
-// The smallest tread gap on any car that these tires can make, found by trying every four.
-fn closest_gap_on_a_car(tires: [Tire]) -> tire.Millimetres? {
-  pairs = tires.flat_map(
-    a => tires.filter(b => a.id.value < b.id.value and is_match(a, b)).map(b => (a, b))
-  )
-  on_a_car = pairs.filter(((a, b)) => {
-    pairs.any(
-      ((c, d)) => c.size == a.size and Set.of([a, b, c, d].map(one => one.id.value)).size == 4
-    )
-  })
-
-  on_a_car.map(((a, b)) => wear_apart(a, b)).min()
 }
 
 fn expect_best_cars(stock: [Tire]) {

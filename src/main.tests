@@ -1,16 +1,16 @@
 // Tests of the whole server, with generated stock, filters and requests.
+import json
 import sql
 import server/access_test { Customer }
 import server/request_search
 import server/scenarios { TestClient, anonymous, as_user }
 import server/test_db
 import server/two_worlds
-import ./samples { Drawn, SampleDate, SampleTenths, is_match, stock_of }
-import ./shop {
-  NewTire, axle_ids, car_ids, found_ids, hire, logged_in, mark, partner_of, propose, stock_tire,
-  with_server,
-}
-import ./tire { Millimetres, Tire }
+import ./plain_filters { Field, Filter, Pick }
+import ./replies { AxleProposal, AxleView, CarProposal }
+import ./samples { Drawn, is_match, stock_of, wear_apart }
+import ./shop { NewTire, hire, logged_in, mark, partner_of, propose, stock_tire, with_server }
+import ./tire { Tire }
 
 with scenarios
 
@@ -23,82 +23,103 @@ test "staff see the stock, and strangers don't" {
 
 // ## Filters, against a plain model
 
-type Condition = tread_at_least(SampleTenths) | made_since(SampleDate) | is_wide | is_marked
-
-data Term { condition: Condition, is_negated: Bool }
-
-fn Term.text(self) -> Text {
-  condition = match @condition {
-    :tread_at_least(tenths) => "tread_mm >= {Millimetres.units(tenths)}"
-    :made_since(date) => "date_code >= \"{samples.dates[date]}\""
-    :is_wide => "size = \"225/45 r17\""
-    :is_marked => "for_partners"
-  }
-
-  if @is_negated { "not {condition}" } else { condition }
-}
-
-fn Term.passes(self, one: Tire) -> Bool {
-  holds = match @condition {
-    :tread_at_least(tenths) => one.tread_mm.units >= tenths
-    :made_since(date) => {
-      since = samples.sample(0, 0, samples.dates[date]).date_code
-      (one.date_code.year, one.date_code.week) >= (since.year, since.week)
-    }
-    :is_wide => one.size.spelling == "225/45R17"
-    :is_marked => one.for_partners
-  }
-
-  holds != @is_negated
-}
-
 fn enter(dealer: TestClient, one: Tire) {
   tread_mm = shop.Hundredths.units(one.tread_mm.units * 10)
-  new = NewTire { size: "{one.size}", tread_mm, date_code: "{one.date_code}" }
+  new = NewTire {
+    size: "{one.size}",
+    brand: one.brand,
+    tread_mm,
+    load_index: one.load_index,
+    date_code: "{one.date_code}",
+    rack: one.rack,
+  }
+
   expect stock_tire(dealer, new) == one.id.value
   if one.for_partners { expect mark(dealer, one.id.value).status() == 200 }
 }
 
-// Expects that the pairs match and use each of the allowed tires at most once. Returns the rest.
-fn left_after(pairs: [(Int, Int)], allowed: [Tire]) -> List<Tire> {
+data Described { drawn: Drawn, brand: Pick, load_index: Pick, rack: Pick, is_marked: Bool }
+
+fn described_stock(described: [Described]) -> List<Tire> {
+  var stock = stock_of(described.map(one => one.drawn))
+  for i, one in described {
+    stock[i].brand = plain_filters.brands[one.brand]
+    stock[i].load_index = plain_filters.load_indexes[one.load_index]
+    stock[i].rack = plain_filters.racks[one.rack]
+    stock[i].for_partners = one.is_marked
+  }
+
+  stock
+}
+
+// Expects that the axles match, have true gaps, and use each of the allowed tires at most once.
+// Returns the rest.
+fn left_after(axles: [AxleView], allowed: [Tire]) -> List<Tire> {
   var left = copy allowed
-  for (a, b) in pairs {
-    pair = left.filter(one => one.id.value == a or one.id.value == b)
-    expect pair.size == 2 and is_match(pair[0], pair[1])
-    left.retain(one => not pair.has(one))
+  for axle in axles {
+    expect axle.tires.size == 2 and axle.tires.all(one => left.has(one))
+    expect is_match(axle.tires[0], axle.tires[1])
+    expect axle.tread_gap_mm == wear_apart(axle.tires[0], axle.tires[1])
+    left.retain(one => not axle.tires.has(one))
   }
 
   left
 }
 
 fn expect_answers(client: TestClient, filter: Str, allowed: [Tire]) {
-  expect found_ids(shop.search(client, filter)) == allowed.map(one => one.id.value)
+  found = json.decode<db.Page<Tire>>(shop.search(client, filter).body)
+  expect (filter, found.items) == (filter, allowed)
 
-  left = left_after(axle_ids(propose(client, "axles", filter)), allowed)
+  axles = json.decode<AxleProposal>(propose(client, "axles", filter).body).sets
+  left = left_after(axles, allowed)
   expect not left.any(a => left.any(b => is_match(a, b)))
 
-  cars = car_ids(propose(client, "cars", filter))
-  _ = left_after(cars.flat_map(((front, rear)) => [front, rear]), allowed)
+  cars = json.decode<CarProposal>(propose(client, "cars", filter).body).sets
+  spare = left_after(cars.flat_map(car => [car.front, car.rear]), allowed)
+  expect samples.closest_gap_on_a_car(spare) is none
+}
+
+// Each case is a filter, and the tires that pass it.
+fn expect_all_answers(stock: [Tire], cases: [(Text, List<Tire>)]) {
+  with_server(() => {
+    dealer = logged_in("dealer")
+    partner = partner_of(dealer)
+    for one in stock { enter(dealer, one) }
+    for (filter, passing) in cases {
+      expect_answers(dealer, filter, passing)
+      expect_answers(partner, filter, passing.filter(one => one.for_partners))
+    }
+  })
 }
 
 test "sets are made of just the tires that pass the filter and that the caller may see" (
-  drawn: [(Drawn, Bool); 12],
-  terms: [Term; 3],
+  described: [Described; 12],
+  filters: [Filter; 3],
 ) {
   set_time_limit(5m)
-  var stock = stock_of(drawn.map(((tire, _)) => tire))
-  for i, (_, is_marked) in drawn { stock[i].for_partners = is_marked }
+  stock = described_stock(described)
+  expect_all_answers(
+    stock,
+    filters.map(filter => (filter.text(), stock.filter(one => filter.passes(one)))),
+  )
+}
 
-  [a, b, c] = terms
-  filter = "{a.text()} or {b.text()} and {c.text()}"
-  passing = stock.filter(one => a.passes(one) or (b.passes(one) and c.passes(one)))
+test "each comparison of each field means the same in a search and in a proposal" {
+  set_time_limit(5m)
 
-  with_server(() => {
-    dealer = logged_in("dealer")
-    for one in stock { enter(dealer, one) }
-    expect_answers(dealer, filter, passing)
-    expect_answers(partner_of(dealer), filter, passing.filter(one => one.for_partners))
-  })
+  // There are four of each kind, so a tire that wrongly passes or fails shows in the sets.
+  tenths: [samples.SampleTenths; 6] = [0, 29, 30, 45, 46, 60]
+  stock = described_stock(List.filled_by(24, i => {
+    kind = i % 6
+    drawn = Drawn { tenths: tenths[kind], date: kind, is_narrow: kind % 3 == 0 }
+    Described { drawn, brand: kind, load_index: kind, rack: kind, is_marked: i >= 8 }
+  }))
+
+  conditions = each(Field.all).conditions()
+  expect_all_answers(
+    stock,
+    conditions.map(condition => (condition.text(), stock.filter(one => condition.passes(one)))),
+  )
 }
 
 // ## Every route, including those that are added later

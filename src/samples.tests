@@ -42,3 +42,17 @@ pub fn is_match(a: Tire, b: Tire) -> Bool {
     and (first.year, first.week) <= (second.year + 1, second.week)
     and (second.year, second.week) <= (first.year + 1, first.week)
 }
+
+// The smallest tread gap on any car that these tires can make, found by trying every four.
+pub fn closest_gap_on_a_car(tires: [Tire]) -> tire.Millimetres? {
+  pairs = tires.flat_map(
+    a => tires.filter(b => a.id.value < b.id.value and is_match(a, b)).map(b => (a, b))
+  )
+  on_a_car = pairs.filter(((a, b)) => {
+    pairs.any(
+      ((c, d)) => c.size == a.size and Set.of([a, b, c, d].map(one => one.id.value)).size == 4
+    )
+  })
+
+  on_a_car.map(((a, b)) => wear_apart(a, b)).min()
+}

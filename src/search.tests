@@ -38,6 +38,15 @@ test "a search finds just the tires that pass its filter" {
   })
 }
 
+test "a rack's case counts, even beside a brand" {
+  with_server(() => {
+    dealer = logged_in("dealer")
+    for rack in ["Ab", "ab"] { _ = stock_tire(dealer, NewTire { brand: "Ab", rack }) }
+    expect found_ids(search(dealer, "brand = rack")) == [1]
+    expect found_ids(search(dealer, "brand contains rack")) == [1, 2]
+  })
+}
+
 test "results are sorted and paged" {
   with_server(() => {
     dealer = stocked_dealer()
