@@ -80,7 +80,6 @@ pub fn pair_up(stock: [Tire]) -> Pairing {
     }
 
     invariant every axle in axles { axle.gap() < gap }
-    invariant every i in 1..axles.size { axles[i - 1].gap() <= axles[i].gap() }
     invariant misses_no_pair(axles, stock, gap)
 
     round = pair_at_gap(unpaired, gap)

@@ -119,15 +119,12 @@ fn join_by_size(axles: [Axle]) -> Joined {
         == axles[..done].sum(pair => pair.uses(one))
     }
 
-    invariant lone_axles.all_distinct(pair => pair.left.size)
     invariant every i in 0..done { lone_axles.has(axles[i]) or is_on_a_car(axles[i], cars) }
     invariant if is_closest_first(axles) {
       every car in cars {
         every i in done..axles.size { car.gaps().0 <= axles[i].gap() }
       }
     }
-
-    invariant if is_closest_first(axles) { are_wider(lone_axles, cars) }
 
     if lone_axles.find_where(other => other.left.size == next.left.size) is some(at) {
       cars.push(car_of(lone_axles.remove(at), next))
@@ -190,11 +187,6 @@ fn closest_spares(lone: Axle, spares: [Tire]) -> (Size, Size)? {
   var choices = List<(Size, Size)>()
   for i, for_left in spares {
     invariant every (x, y) in choices { fits(lone, spares, x, y) }
-    invariant every x in 0..i {
-      every y in 0..spares.size {
-        if fits(lone, spares, x, y) { choices.has((x, y)) }
-      }
-    }
 
     if not can_share_axle(lone.left, for_left) { continue }
     for j, for_right in spares {

@@ -28,6 +28,7 @@ claim never uses tables.Shared.rows except [
   access.visible_tires,
 ]
 
+// The library's other way to a table's rows is only used to name its column of ids.
 claim never uses tables.Shared.whole except [access.Tires.column, access.Partners.column]
 
 // So a partner's tires come from one of these two, which claim that each of them is marked.

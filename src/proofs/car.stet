@@ -107,7 +107,6 @@ proof fn no_car_is_missed(stock: [Tire], pairing: Pairing, joined: Joined, split
     }
   } by {
     find_rival(stock, pairing, joined, split, a, b, c, d)
-    prove has_rival(joined.cars, a, b, c, d) or has_rival(split, a, b, c, d)
   }
 }
 
@@ -131,12 +130,11 @@ proof fn find_rival(
   if pairing.axles.first_where(pair => pair.uses(a) + pair.uses(b) > 0 and pair.gap() <= gap)
       is some(lone) {
     if is_on_a_car(lone, joined.cars) {
+      // That axle's car is the rival.
       prove has_rival(joined.cars, a, b, c, d)
     } else if joined.cars.first_where(car => car.uses_any(a, b, c, d)) is some(car) {
       // That axle was left over, so the cars of its size are closer still.
       prove joined.lone_axles.has(lone) and car.front.left.size == lone.left.size
-      prove car.gaps().0 <= gap
-      prove has_rival(joined.cars, a, b, c, d)
     } else {
       // Otherwise it's the only axle with any of the four, so it has one tire from each of their
       // pairs, and the other two are spares.
@@ -145,24 +143,21 @@ proof fn find_rival(
         if pair.uses(a) + pair.uses(b) + pair.uses(c) + pair.uses(d) > 0 { pair == lone }
       } by {
         prove not is_on_a_car(pair, joined.cars)
-        prove joined.lone_axles.has(pair) and pair.left.size == lone.left.size
       }
 
       prove any pair in pairing.axles { pair.uses(c) + pair.uses(d) > 0 }
-      prove lone.uses(c) + lone.uses(d) > 0
       spec first = if lone.uses(a) > 0 { b } else { a }
       spec second = if lone.uses(c) > 0 { d } else { c }
       prove lone.uses(first) == 0 and lone.uses(second) == 0
       prove pairing.unpaired.has(first) and pairing.unpaired.has(second)
+
+      // Those spares are one way to split it, and the split that was chosen is no wider.
       prove is_split_closest(lone, pairing.unpaired, split)
       if lone.left == a or lone.left == b {
         prove can_split(lone, first, second) and split_gap(lone, first, second) <= gap
       } else {
         prove can_split(lone, second, first) and split_gap(lone, second, first) <= gap
       }
-
-      prove any car in split { car.uses(lone.left) > 0 and car.gaps().0 <= gap }
-      prove has_rival(split, a, b, c, d)
     }
   }
 }
@@ -176,7 +171,4 @@ proof fn closest_come_first(unsorted: [Car], cars: [Car], stock: [Tire]) {
 
   claim takes_closest_first(cars, stock)
   claim if cars.size == 0 { has_no_car(stock) }
-
-  prove every car in unsorted { cars.has(car) }
-  prove misses_no_car(cars, stock)
 }
