@@ -66,19 +66,50 @@ parentheses. A date code is the sidewall's week and year, in quotes, and compare
 
 ## What's proved, and what's tested
 
-These are proved of the pairing, for any list of tires that it's given:
+No proof can see what SQL does. So the proofs start at the tires that a search returns, and end at
+the value that a route replies with.
+
+### Proved
+Of the pairing, for any list of tires:
 - Two tires on an axle share a size, have treads within 2 mm, and have date codes within a year.
 - A car's four tires share a size, and its most worn tire is at the front.
-- Sets hold only tires from that list, and none of them twice.
+- Sets hold only tires from that list. If its ids all differ, no id is in a reply twice.
 - Axles come in order of their tread gap, and cars in order of their closer axle's.
 - If two tires could share an axle, one of them is on a proposed axle that's at least as close in wear.
-- If four tires could make a car, at least one car is proposed.
+- Each car has a pair as close in wear as any car could have among the tires left, and those left at
+  the end make no car.
 
-These are only tested, on a real Postgres where they involve it:
-- That list has just the tires that pass the filter, each once.
-- A partner's key sees only marked tires, changes nothing, and stops working when it's revoked.
-  Only the dealer marks tires and manages accounts and keys.
-- Each car has the closest pair that any car could have among the tires left, and those left at the
-  end make no car.
-- Reading sizes and date codes, applying `limit`, and writing the reply.
+Of a proposal's reply:
+- It's made from one search, as that caller and with their filter. It has just the sets that pairing
+  gives for those tires, in their order, or the first `limit` of them.
+- Each `tread_gap_mm` is the true difference between its two tires' treads.
+
+Of the rest:
+- Only staff may call a route that writes, apart from logging in and out and changing a password.
+  This assumes that the server library works as it says.
+- The check that a caller is the dealer refuses anyone whose role is counter staff.
+- A date code is read as its week and year, and reads back as it was written.
+
+### Checked on every call
+- **A partner is only sent marked tires.** The SQL asks for just those, and then each tire that it
+  returns is checked, so a slip there gets 500 and shows nothing. It's proved that a search, a single
+  tire and both kinds of proposal only have tires that passed that check. The compiler keeps any
+  other route from reading tires without it, unless that route is for staff.
+- **A proposal's search has no id twice.** With the proofs above, no proposal has.
+- **Counter staff can't change a mark.** Their statements get 403 if they would, or if they add a
+  marked tire. Rows without that restriction take the check that the caller is the dealer.
+
+### Only tested
+These run on a real Postgres:
+- A search returns just the tires that pass the filter. Each field is tried with each comparison,
+  alone and in generated filters, in searches and in proposals, against a plain model. Comparing one
+  field with another has only a few fixed cases.
+- Signing in gives the right role, so a partner's key is never staff. A key stops working when it's
+  revoked.
+- An unmarked tire doesn't show through a refusal, a page's cursor or the 422 for too many tires, and
+  one that has lost its mark looks like one that's been sold. How long a reply takes isn't tested.
+- No route lets a partner change the stock, or counter staff write a mark. That test finds new routes
+  by itself.
+- Only the dealer manages accounts, partners and keys.
+- Which of equally close pairs comes first, reading sizes, and reading and writing JSON.
 - Retries, staff who act at the same time, and proposals from 10,000 tires.
