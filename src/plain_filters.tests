@@ -1,6 +1,5 @@
 // Filters on every field, and what README.md and NOTES.md say that they mean. Nothing here calls
 // the server's own code for filters.
-import arrays
 import ./tire { Tire }
 
 pub type Field = id | size | brand | tread_mm | load_index | date_code | rack | for_partners
@@ -157,12 +156,14 @@ fn Term.text(self) -> Text {
   if @is_negated { "not {@condition.text()}" } else { @condition.text() }
 }
 
+fn Term.passes(self, one: Tire) -> Bool { @condition.passes(one) != @is_negated }
+
 pub type Shape = or_and | and_or | grouped_or | negated_group | any_of
 
 pub data Filter { shape: Shape, terms: [Term; 3] }
 
 pub fn Filter.text(self) -> Text {
-  [a, b, c] = arrays.map(@terms, term => term.text())
+  (a, b, c) = (@terms[0].text(), @terms[1].text(), @terms[2].text())
   match @shape {
     :or_and => "{a} or {b} and {c}"
     :and_or => "{a} and {b} or {c}"
@@ -173,7 +174,7 @@ pub fn Filter.text(self) -> Text {
 }
 
 pub fn Filter.passes(self, one: Tire) -> Bool {
-  [a, b, c] = arrays.map(@terms, term => term.condition.passes(one) != term.is_negated)
+  (a, b, c) = (@terms[0].passes(one), @terms[1].passes(one), @terms[2].passes(one))
   match @shape {
     :or_and => a or (b and c)
     :and_or => (a and b) or c
