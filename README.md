@@ -97,7 +97,7 @@ Of the rest:
   other route from reading tires without it, unless that route is for staff.
 - **A proposal's search has no id twice.** With the proofs above, no proposal has.
 - **Counter staff can't change a mark.** Their statements get 403 if they would, or if they add a
-  marked tire. Rows without that restriction take the check that the caller is the dealer.
+  marked tire. To get rows without that restriction, a route has to check for the dealer.
 
 ### Only tested
 These run on a real Postgres:

@@ -72,6 +72,12 @@ pub fn all_tires<C>(_: Staff<C>) -> sql.Writable<Tires, sql.Everyone> {
     """)
 }
 
+// These have to stay unmarked. Add tires to them, since with `all_tires` it takes longer when
+// several are added at once.
+pub fn unmarked_tires<C>(_: Staff<C>) -> sql.Writable<Tires, sql.Everyone> {
+  Tires.rows().restrict_to("not for_partners")
+}
+
 // The only way to change a mark.
 pub fn markable_tires(_: Dealer) -> sql.Writable<Tires, sql.Everyone> { Tires.rows() }
 

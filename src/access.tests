@@ -111,8 +111,7 @@ test "a key only searches, and counter staff don't manage partners" {
 type Careless = mark_one | unmark_one | add_marked | renumber_marked | flip_all
 
 // What a route for counter staff might send by mistake. Tire 1 is marked, and tire 2 isn't.
-fn Careless.send(self, staff: Staff<()>) {
-  tires = all_tires(staff)
+fn Careless.send(self, tires: sql.Writable<Tires, sql.Everyone>) {
   db.transaction(tx => {
     _ = match self {
       :mark_one => tx.execute("update {tires} set for_partners = true where id = 2")
@@ -137,7 +136,16 @@ test "no statement on the staff's rows can change a mark" {
     with db.Pool = db.new_pool(), db.Db = test_db.of_scene() {
       http.as_staff(Role.counter.rank, staff => {
         for careless in Careless.all {
-          expect careless.send(staff) fails error.Error { status: 403, .. }
+          expect careless.send(all_tires(staff)) fails error.Error { status: 403, .. }
+        }
+
+        for careless in [Careless.mark_one, :add_marked, :flip_all] {
+          expect careless.send(unmarked_tires(staff)) fails error.Error { status: 403, .. }
+        }
+
+        // These two find no row, since tire 1 isn't among the unmarked.
+        for careless in [Careless.unmark_one, :renumber_marked] {
+          careless.send(unmarked_tires(staff))
         }
       })
     }

@@ -25,6 +25,7 @@ claim never uses tables.Shared.rows except [
   access.all_tires,
   access.markable_tires,
   access.partners,
+  access.unmarked_tires,
   access.visible_tires,
 ]
 

@@ -41,7 +41,7 @@ fn refuse_future(edit tx: Tx, code: DateCode) {
 fn add_tire(staff: Staff<Text>, edit tx: Tx, new: Details) -> Created<Tire> {
   refuse_future(edit tx, new.date_code)
   Created(row.required(tx.execute_one<Tire>("""
-    insert into {access.all_tires(staff)} (size, brand, tread_mm, load_index, date_code, rack)
+    insert into {access.unmarked_tires(staff)} (size, brand, tread_mm, load_index, date_code, rack)
     values ({new.size}, {new.brand}, {new.tread_mm}, {new.load_index}, {new.date_code}, {new.rack})
     returning *
     """)))
