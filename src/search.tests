@@ -1,5 +1,7 @@
 import server/scenarios { TestClient }
-import ./shop { NewTire, found_ids, logged_in, search, stock_tire, with_server }
+import ./shop {
+  NewTire, found_ids, logged_in, partner_of, propose, search, stock_tire, with_server,
+}
 
 with scenarios
 
@@ -93,5 +95,14 @@ test "a date code is only compared with a date code" {
     for filter in mistaken {
       expect search(dealer, filter).text_at("code") == "bad_date_code"
     }
+  })
+}
+
+test "a long text isn't matched against a long pattern" {
+  with_server(() => {
+    partner = partner_of(stocked_dealer())
+    filter = "\"{"a".repeat(20_000)}\" like \"%{"a_".repeat(5_000)}b\""
+    expect search(partner, filter).status() == 400
+    expect propose(partner, "axles", filter).status() == 400
   })
 }
