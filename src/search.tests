@@ -106,3 +106,27 @@ test "a long text isn't matched against a long pattern" {
     expect propose(partner, "axles", filter).status() == 400
   })
 }
+
+// Any two of these about fill an address. The texts nearly match each other at every position.
+fn costly_operands() -> List<Text> {
+  texts = ["a".repeat(15_000), "{"a".repeat(7_000)}b", "%{"a_".repeat(3_500)}b", "%a".repeat(3_500)]
+  texts.map(text => "\"{text}\"") + ["9".repeat(15_000), "1e-16000", "brand", "tread_mm"]
+}
+
+// A request that uses up its CPU time gets 500, and has held up everyone else until then.
+test "no comparison of the longest values uses up a request's time, wherever it is in a filter" {
+  set_time_limit(2m)
+  how = each("=", "<", "in", "contains", "starts_with", "like", "not like")
+  with_server(() => {
+    dealer = logged_in("dealer")
+    _ = stock_tire(dealer, NewTire { brand: "a".repeat(100) })
+    for left in costly_operands() {
+      for right in costly_operands() {
+        compared = if how == "in" { "{left} in ({right})" } else { "{left} {how} {right}" }
+        for filter in [compared, "id = 1 and not (id = 2 or {compared})", "rack.any({compared})"] {
+          expect search(dealer, filter).status() is 200 | 400
+        }
+      }
+    }
+  })
+}
