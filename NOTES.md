@@ -27,6 +27,7 @@
 - In a filter or a sort, a brand ignores the case of the letters A to Z.
 - A rack's case counts, even if it's compared with a brand. But `contains`, `starts_with` and `like`
   ignore the case of A to Z in any field.
+- One side of a `like` has to be a field.
 - A load index is one number from 0 to 279, and a brand, a rack or a partner's name has up to 100
   characters.
 - The closest pairs are taken first, even if other pairs would have made more sets. But a size's last

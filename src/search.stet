@@ -1,6 +1,6 @@
 // Searching the stock with a client's filter.
 import error
-import filters { Filter, Operand, Value }
+import filters { Comparison, Filter, Operand, Value }
 import server/db { Page, PageRequest, Tx }
 import server/db_query
 import server/http
@@ -58,13 +58,7 @@ fn confirm_visible(searcher: Searcher, one: Tire) {
 // A blank filter passes every tire.
 fn matching(searcher: Searcher, filter: Str, sort: Str) -> db_query.Query {
   wanted = if filter.is_blank() { filters.everything() } else { filters.parse(filter) }
-  if not has_sound_date_codes(wanted) {
-    fail error.bad_request(
-      "Compare date_code by =, <, > or in with a week and a year in quotes, such as \"2324\".",
-      code: "bad_date_code",
-    )
-  }
-
+  refuse_unsound(wanted)
   db_query.build("tires", wanted, filters.parse_sort(sort), _ => {
     db_query.table(access.visible_tires(searcher), fields(), rule: filters.everything())
   })
@@ -105,22 +99,45 @@ fn date_code_in(value: Value) -> DateCode? {
   if value is :text(text) { DateCode.read(text) } else { none }
 }
 
-// Anything but a date code would be compared with the key as it is, so that `date_code >= 2324`
-// would pass every tire. The parser has limited the filter's depth.
-fn has_sound_date_codes(filter: Filter) -> Bool {
+// ## Filters that are refused
+
+// The library would take these, and then answer wrongly or slowly. The parser has limited the
+// filter's depth.
+fn refuse_unsound(filter: Filter) fails error.Error {
   match filter {
-    :all_of(parts) | :any_of(parts) | :none_of(parts) => parts.all(has_sound_date_codes)
-    :compare(left, comparison, right) => {
-      if not is_date_field(left) and not is_date_field(right) { return true }
-      other = if is_date_field(left) { right } else { left }
-      is_for_text = comparison is :contains | :starts_with | :like
-      not is_for_text and other is :value(value) and date_code_in(value) is not none
-    }
+    :all_of(parts) | :any_of(parts) | :none_of(parts) => for part in parts { refuse_unsound(part) }
+    :compare(left, comparison, right) => refuse_unsound_comparison(left, comparison, right)
     :one_of(operand, values) => {
-      not is_date_field(operand) or values.all(value => date_code_in(value) is not none)
+      if is_field(operand, "date_code") and values.any(value => date_code_in(value) is none) {
+        fail bad_date_code()
+      }
     }
-    :is_null(_) | :exists(_, _) => true
+    :is_null(_) => {}
+    :exists(_, _) => {}  // A tire has no relations, so the library refuses this.
   }
 }
 
-fn is_date_field(operand: Operand) -> Bool { operand is :field(name) and name.text == "date_code" }
+fn refuse_unsound_comparison(left: Operand, comparison: Comparison, right: Operand) {
+  // Anything but a date code would be compared with the key as it is, so that `date_code >= 2324`
+  // would pass every tire.
+  if is_field(left, "date_code") or is_field(right, "date_code") {
+    other = if is_field(left, "date_code") { right } else { left }
+    is_for_text = comparison is :contains | :starts_with | :like
+    is_date_code = other is :value(value) and date_code_in(value) is not none
+    if is_for_text or not is_date_code { fail bad_date_code() }
+  }
+
+  // The work is the product of the two lengths, and only a field's length is limited.
+  if comparison is :like and left is :value(_) and right is :value(_) {
+    fail error.bad_request("One side of like has to be a field.", code: "bad_comparison")
+  }
+}
+
+fn bad_date_code() -> error.Error {
+  error.bad_request(
+    "Compare date_code by =, <, > or in with a week and a year in quotes, such as \"2324\".",
+    code: "bad_date_code",
+  )
+}
+
+fn is_field(operand: Operand, name: Str) -> Bool { operand is :field(field) and field.text == name }
