@@ -49,6 +49,14 @@ test "a rack's case counts, even beside a brand" {
   })
 }
 
+test "a brand isn't found to differ from a size that's spelled just like it" {
+  with_server(() => {
+    dealer = logged_in("dealer")
+    _ = stock_tire(dealer, NewTire { size: "225/45R17", brand: "225/45R17" })
+    expect search(dealer, "brand != size").text_at("code") == "bad_comparison"
+  })
+}
+
 test "results are sorted and paged" {
   with_server(() => {
     dealer = stocked_dealer()
