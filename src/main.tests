@@ -122,6 +122,35 @@ test "each comparison of each field means the same in a search and in a proposal
   )
 }
 
+// Their fields are often the same as each other, or the same but for case, or patterns for each
+// other.
+fn look_alike_stock() -> List<Tire> {
+  labels: [tire.Label; 6] = ["225/45R17", "225/45r17", "225/45 R17", "225", "2_5%", `A\`]
+  List.filled_by(36, i => {
+    var one = samples.sample(i + 1, tire.Millimetres.units(i % 7 * 5))
+    (one.brand, one.rack) = (copy labels[i % 6], copy labels[i / 6])
+    one.load_index = i % 4
+    one.for_partners = i % 5 > 0
+    one
+  })
+}
+
+test "two fields are compared as they're shown, in a search and in a proposal" {
+  set_time_limit(5m)
+  stock = look_alike_stock()
+  pairs = plain_filters.field_pairs().filter(pair => pair.is_allowed())
+  expect_all_answers(stock, pairs.map(pair => (pair.text(), stock.filter(one => pair.passes(one)))))
+}
+
+test "two fields that can't be compared as they're shown are refused" {
+  with_server(() => {
+    dealer = logged_in("dealer")
+    filters =
+      plain_filters.field_pairs().filter(pair => not pair.is_allowed()).map(pair => pair.text())
+    expect filters.filter(filter => shop.search(dealer, filter).status() != 400) == []
+  })
+}
+
 // ## Every route, including those that are added later
 
 test "an unmarked tire changes nothing that a partner is sent" {

@@ -148,6 +148,53 @@ pub fn Field.conditions(self) -> List<Condition> {
   all
 }
 
+// ## One field against another
+
+pub type FieldPair = ordered(Field, Comparison, Field) | as_text(Field, TextTest, Field)
+
+pub fn field_pairs() -> List<FieldPair> {
+  var all = List<FieldPair>()
+  for left in Field.all {
+    for right in Field.all {
+      for how in Comparison.all { all.push(:ordered(left, how, right)) }
+      for how in TextTest.all { all.push(:as_text(left, how, right)) }
+    }
+  }
+
+  all
+}
+
+pub fn FieldPair.text(self) -> Text {
+  match self {
+    :ordered(left, how, right) => "{left.name} {how.symbol} {right.name}"
+    :as_text(left, how, right) => "{left.name} {how.name} {right.name}"
+  }
+}
+
+fn Field.is_number(self) -> Bool { self is :id | :tread_mm | :load_index }
+fn Field.is_text(self) -> Bool { self is :size | :brand | :rack }
+
+pub fn FieldPair.is_allowed(self) -> Bool {
+  match self {
+    :ordered(left, _, right) => (left == right and left != :date_code)
+      or (left.is_number() and right.is_number())
+      or (left.is_text() and right.is_text() and (left == :rack or right == :rack))
+    :as_text(left, _, right) => left.is_text() and right.is_text()
+  }
+}
+
+// Texts are compared just as a reply shows them.
+fn Field.shown_key(self, one: Tire) -> (F64, Text) {
+  if @is_number() { @key(@of(one)) } else { (0, @of(one)) }
+}
+
+pub fn FieldPair.passes(self, one: Tire) -> Bool {
+  match self {
+    :ordered(left, how, right) => how.holds(left.shown_key(one), right.shown_key(one))
+    :as_text(left, how, right) => how.holds(left.of(one).lower_ascii(), right.of(one).lower_ascii())
+  }
+}
+
 // ## Whole filters
 
 pub data Term { condition: Condition, is_negated: Bool }
