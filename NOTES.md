@@ -25,8 +25,10 @@
 - A date code is from 2000 or later, and one in the future is refused.
 - A size ignores case and spaces, and is otherwise taken as written, so 225/45ZR17 isn't 225/45R17.
 - In a filter or a sort, a brand ignores the case of the letters A to Z.
-- A rack's case counts, even if it's compared with a brand. But `contains`, `starts_with` and `like`
-  ignore the case of A to Z in any field.
+- A rack's case counts. But `contains`, `starts_with` and `like` ignore the case of A to Z in any
+  field.
+- Two fields are compared just as a reply shows them, so `brand = rack` goes by case. A brand and a
+  size can only be compared by those three words, and a date code with no other field.
 - One side of a `like` has to be a field.
 - A load index is one number from 0 to 279, and a brand, a rack or a partner's name has up to 100
   characters.

@@ -102,8 +102,8 @@ Of the rest:
 ### Only tested
 These run on a real Postgres:
 - A search returns just the tires that pass the filter. Each field is tried with each comparison,
-  alone and in generated filters, in searches and in proposals, against a plain model. Comparing one
-  field with another has only a few fixed cases.
+  alone and in generated filters, in searches and in proposals, against a plain model. So is each
+  comparison of one field with another.
 - Signing in gives the right role, so a partner's key is never staff. A key stops working when it's
   revoked.
 - An unmarked tire doesn't show through a refusal, a page's cursor or the 422 for too many tires, and

@@ -118,13 +118,24 @@ fn refuse_unsound(filter: Filter) fails error.Error {
 }
 
 fn refuse_unsound_comparison(left: Operand, comparison: Comparison, right: Operand) {
+  is_for_text = comparison is :contains | :starts_with | :like
+
   // Anything but a date code would be compared with the key as it is, so that `date_code >= 2324`
   // would pass every tire.
   if is_field(left, "date_code") or is_field(right, "date_code") {
     other = if is_field(left, "date_code") { right } else { left }
-    is_for_text = comparison is :contains | :starts_with | :like
     is_date_code = other is :value(value) and date_code_in(value) is not none
     if is_for_text or not is_date_code { fail bad_date_code() }
+  }
+
+  // These would be compared by their keys, of which one is in upper case and the other in lower.
+  has_size = is_field(left, "size") or is_field(right, "size")
+  has_brand = is_field(left, "brand") or is_field(right, "brand")
+  if has_size and has_brand and not is_for_text {
+    fail error.bad_request(
+      "Compare a brand with a size by contains, starts_with or like.",
+      code: "bad_comparison",
+    )
   }
 
   // The work is the product of the two lengths, and only a field's length is limited.
