@@ -1,3 +1,5 @@
+import time
+
 test "a size has one spelling" {
   expect TireSize.read(each("225/45R17", "225/45 r17", " 225 / 45 R 17 "))?.spelling == "225/45R17"
   expect TireSize.read("31x10.50R15")?.spelling == "31X10.50R15"
@@ -16,3 +18,8 @@ test "what can't be a date code is refused" {
 }
 
 test "a date code reads back" (code: DateCode) { expect DateCode.read("{code}") == code }
+
+test "a year's first week may begin in December" {
+  monday = time.Date { year: 2025, month: 12, day: 29 }
+  expect not DateCode { year: 2026, week: 1 }.is_after(monday)
+}
