@@ -23,3 +23,26 @@ test "a year's first week may begin in December" {
   monday = time.Date { year: 2025, month: 12, day: 29 }
   expect not DateCode { year: 2026, week: 1 }.is_after(monday)
 }
+
+fn days_after(day: time.Date, days: Int) -> time.Date {
+  day.plus_days(days) else panic("these dates are far from the calendar's end")
+}
+
+// The day's date code, if week 1 begins on January 1.
+fn counted_code(day: time.Date) -> DateCode {
+  DateCode { year: day.year, week: (day.day_of_year() + 6) / 7 }
+}
+
+// Weeks may also be ISO's, or run from Sunday to Saturday with January 1 in the first.
+fn makers_codes(day: time.Date) -> [DateCode; 3] {
+  (year, week) = day.iso_week()
+  saturday = days_after(day, 6 - day.weekday() % 7)
+  [counted_code(day), DateCode { year, week }, counted_code(saturday)]
+}
+
+test "on any day, no maker's code for that day is in the future, but one for 13 days on is" {
+  first = time.Date { year: 2000, month: 1, day: 3 }
+  days = first.through(time.Date { year: 2099, month: 12, day: 18 })
+  expect days.first_where(day => makers_codes(day).any(code => code.is_after(day))) is none
+  expect days.first_where(day => not counted_code(days_after(day, 13)).is_after(day)) is none
+}
