@@ -22,7 +22,8 @@
 - Both limits include their ends: treads exactly 2.0 mm apart match, and so do 2323 and 2324.
 - A tread has at most one decimal place, from 0 to 200 mm. A finer one is refused, and not rounded.
 - No tread is too worn and no tire too old to be proposed. That's for the filter to say.
-- A date code is from 2000 or later, and one in the future is refused.
+- A date code is from 2000 or later, and one in the future is refused. Makers number weeks
+  differently, so a week is taken from six days before it begins, counting from January 1.
 - A size ignores case and spaces, and is otherwise taken as written, so 225/45ZR17 isn't 225/45R17.
 - In a filter or a sort, a brand ignores the case of the letters A to Z.
 - A rack's case counts. But `contains`, `starts_with` and `like` ignore the case of A to Z in any

@@ -87,6 +87,7 @@ pub proof fn date_code_reads_back(code: DateCode) { claim DateCode.read(code.tex
 // Makers number their weeks in different ways, so a week may begin up to six days earlier than
 // counting from January 1 would have it.
 pub fn DateCode.is_after(self, today: time.Date) -> Bool {
-  earliest_day = 1 + (@week - 1) * 7 - 6
-  (@year, earliest_day) > (today.year, today.day_of_year())
+  new_year = time.Date { year: @year, month: 1, day: 1 }
+  earliest_day = new_year.day_number() + (@week - 1) * 7 - 6
+  earliest_day > today.day_number()
 }
