@@ -10,6 +10,10 @@ pub type Migrations {}
 // At startup the server runs any of these that it hasn't run before. To change a table, add a step
 // at the end, and never edit one that has run.
 pub Migrations is db.Schema {
+  // A statement may name no table, view or function of the database's by itself. Without this
+  // list, a view of the tires would be a way round access.stet.
+  plain = []
+
   steps = [
     db.app_id("105e788f7beb63a4"),
     db.step(
