@@ -155,6 +155,18 @@ test "two fields that can't be compared as they're shown are refused" {
 
 test "an unmarked tire changes nothing that a partner is sent" {
   set_time_limit(5m)
+
+  // A twin of the marked tires would show in a set, and a tire like no other in a list of values.
+  unlike = NewTire {
+    size: "205/55R16",
+    brand: "Pirelli",
+    tread_mm: 9,
+    load_index: 88,
+    date_code: "0126",
+    rack: "Z9",
+  }
+
+  unmarked = each(NewTire {}, unlike)
   two_worlds.run(with_server, worlds => {
     dealer = logged_in("dealer")
     partner = partner_of(dealer)
@@ -162,7 +174,7 @@ test "an unmarked tire changes nothing that a partner is sent" {
     _ = worlds.secretly(
       owner: dealer,
       outsiders: [partner, anonymous()],
-      () => shop.post_tire(dealer),
+      () => shop.post_tire(dealer, unmarked),
     )
     worlds.also_get(["/tires?limit=3", "/tires?filter=not%20for_partners", "/tires?sort=-id"])
   })
