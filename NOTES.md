@@ -35,7 +35,8 @@
   characters.
 - The closest pairs are taken first, even if other pairs would have made more sets. But a size's last
   pair is split between two axles if that makes one more car.
-- Of equally close pairs, the deeper come first, and then the newer.
+- Of equally close pairs, the deeper come first, and then the one whose more worn tire is newer. If
+  a pair's treads are equal, its older tire counts.
 - A proposal reserves nothing, so two callers may be offered the same tire.
 - A proposal gets 422 if over 10,000 tires pass its filter.
 - A new tire isn't for partners until it's marked, and correcting it keeps its mark.

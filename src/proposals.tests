@@ -58,6 +58,19 @@ test "of equally close pairs, the deeper and then the newer come first" {
   })
 }
 
+test "an axle ranks as new as its more worn tire" {
+  with_server(() => {
+    dealer = dealer_with([
+      NewTire { tread_mm: 7, date_code: "4024" },
+      NewTire { tread_mm: 6, date_code: "0124" },
+      NewTire { tread_mm: 7, date_code: "0523", size: "205/55R16" },
+      NewTire { tread_mm: 6, date_code: "0224", size: "205/55R16" },
+    ])
+
+    expect axle_ids(propose(dealer, "axles")) == [(3, 4), (1, 2)]
+  })
+}
+
 test "a proposal needs a caller, and a filter and a limit that make sense" {
   with_server(() => {
     dealer = logged_in("dealer")
