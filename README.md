@@ -111,5 +111,6 @@ These run on a real Postgres:
 - No route lets a partner change the stock, or counter staff write a mark. That test finds new routes
   by itself.
 - Only the dealer manages accounts, partners and keys.
+- A car's second pair is the closest one left that could go with its first.
 - Which of equally close pairs comes first, reading sizes, and reading and writing JSON.
 - Retries, staff who act at the same time, and proposals from 10,000 tires.

@@ -48,6 +48,13 @@ test "a split takes the closest spares" {
   expect car_ids(stock) == [[2, 5, 1, 4]]
 }
 
+// The smallest tread gap of any axle that could join this one on a car.
+fn closest_gap_beside(taken: Axle, tires: [Tire]) -> tire.Millimetres? {
+  others =
+    tires.filter(one => one.size == taken.left.size and one != taken.left and one != taken.right)
+  others.flat_map(a => others.filter(b => is_match(a, b)).map(b => wear_apart(a, b))).min()
+}
+
 fn expect_best_cars(stock: [Tire]) {
   var left = copy stock
   for car in match_cars(stock) {
@@ -55,6 +62,8 @@ fn expect_best_cars(stock: [Tire]) {
     expect is_match(front.left, front.right) and is_match(rear.left, rear.right)
     expect closest_gap_on_a_car(left)
       == min(wear_apart(front.left, front.right), wear_apart(rear.left, rear.right))
+    (closer, wider) = if front.gap() <= rear.gap() { (front, rear) } else { (rear, front) }
+    expect closest_gap_beside(closer, left) == wear_apart(wider.left, wider.right)
     for one in car.tires() {
       expect one.size == front.left.size
       _ = left.remove(left.find(one) else panic("that tire isn't in stock, or was used already"))
@@ -64,7 +73,7 @@ fn expect_best_cars(stock: [Tire]) {
   expect closest_gap_on_a_car(left) is none
 }
 
-test "each car has the closest pair that's left, and no car is missed" (drawn: List<Drawn>) {
+test "each car has the closest pairs that are left, and no car is missed" (drawn: List<Drawn>) {
   expect_best_cars(stock_of(drawn))
 }
 
