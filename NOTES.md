@@ -1,6 +1,22 @@
 # Notes
 
 ## Open questions
+- **Should a new dealer's account end the old one?** For a lost password you start with a new
+  `DEALER_NAME`, but the old account can still mark tires and issue keys, and no route removes it.
+  That matters if the password was stolen. For now, shut it out in the database with
+  `update st_member set disabled = true where name = '…'`, and revoke any keys that you don't know.
+  A start could do the first, but a mistyped name would then lock the real dealer out.
+- **May a partner learn that there are unmarked tires?** They never see one. But gaps in the ids show
+  how many were entered, and a search by size takes a little longer if many unmarked tires have it.
+  Hiding that would take random ids, and an index of just the marked tires.
+- **Should an unknown name in an address be refused?** It's ignored, so `?size=205/55R16` or
+  `?filtre=…` gets sets from all the stock that the caller may see. Refusing it would catch that
+  slip, and break clients that add names of their own.
+- **Should a clerk's correction take a tire's mark off?** It keeps it, even if every field changes.
+  So a clerk can show partners a tire that isn't the one that the dealer marked.
+- **How much may one partner ask?** There's no limit, so a shop that sends many long filters at once
+  slows everyone's searches until its key is revoked. A limit needs a number that suits your busiest
+  partner.
 - **What does a whole car need, beyond two good axles?** The spec only has rules for an axle. Here
   all four tires share a size, and the two axles may differ in tread and age. For a car with wider
   rear tires, ask for axles once in each size.
@@ -41,8 +57,7 @@
 - A proposal gets 422 if over 10,000 tires pass its filter.
 - A new tire isn't for partners until it's marked, and correcting it keeps its mark.
 - All partners see the same marked tires, with all their fields, including the rack. An unmarked
-  tire gets 404, though gaps in the ids show that other tires have been entered.
+  tire gets 404.
 - A key belongs to its shop, and works until it's revoked or the shop is removed, even if the dealer
   changes their password.
-- `DEALER_NAME` adds a dealer's account only the first time that the name is seen. For a lost
-  password, start with a new name. No route removes a dealer's account.
+- `DEALER_NAME` adds a dealer's account only the first time that the name is seen.

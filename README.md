@@ -12,7 +12,8 @@ http://127.0.0.1:8080, with a development database and an account for the dealer
     DEALER_NAME=dealer DEALER_PASSWORD='choose a long one' kit/bin/with-database tmp/main
 
 In production, build it with `stet release`, and set `DATABASE_URL`. `HOST` and `PORT` say where it
-listens, and `HOSTS` lists the names that it answers to.
+listens, and `HOSTS` lists the names that it answers to. Behind a proxy that handles HTTPS, also set
+`STET_BEHIND_PROXY=https`, or one stranger's wrong passwords hold up everyone's login.
 
 Log in, add two tires, and ask for an axle:
 
@@ -94,7 +95,7 @@ Of the rest:
 - **A partner is only sent marked tires.** The SQL asks for just those, and then each tire that it
   returns is checked, so a slip there gets 500 and shows nothing. It's proved that a search, a single
   tire and both kinds of proposal only have tires that passed that check. The compiler keeps any
-  other route from reading tires without it, unless that route is for staff.
+  other route from reading tires without it, even through a view, unless that route is for staff.
 - **A proposal's search has no id twice.** With the proofs above, no proposal has.
 - **Counter staff can't change a mark.** Their statements get 403 if they would, or if they add a
   marked tire. To get rows without that restriction, a route has to check for the dealer.
@@ -113,4 +114,6 @@ These run on a real Postgres:
 - Only the dealer manages accounts, partners and keys.
 - A car's second pair is the closest one left that could go with its first.
 - Which of equally close pairs comes first, reading sizes, and reading and writing JSON.
+- No comparison of the longest values uses up a request's CPU time.
+- A date code for today is taken, however its maker numbers weeks, and one for 13 days on is refused.
 - Retries, staff who act at the same time, and proposals from 10,000 tires.
