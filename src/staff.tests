@@ -1,4 +1,9 @@
-import server/scenarios { Reply, anonymous, as_user, start }
+import net
+import tasks
+import server/scenarios {
+  Reply, TestClient, anonymous, as_user, becomes_true, start, start_command,
+}
+import server/test_db
 import ./shop {
   hire, logged_in, login_body, mark, partner_of, password_of, stock_tire, with_server,
 }
@@ -78,5 +83,91 @@ test "a start with another name shuts the former dealer out, until a start with 
     expect try_login("dealer").status() == 200
     expect try_login("dealer2").text_at("code") == "shut_out"
     expect partner.get("/tires").int_at("items.size") == 2
+  })
+}
+
+fn is_dealer(client: TestClient) -> Bool { client.get("/staff").status() == 200 }
+
+// Those of these names that can log in and act as the dealer.
+fn acting_dealers(names: [Text]) -> List<Text> {
+  names.filter(name => {
+    reply = try_login(name)
+    reply.status() == 200 and is_dealer(as_user(name).with_login(reply))
+  })
+}
+
+type Named = nobody | dealer | dealer2 | dealer3 | ann
+data Start { named: Named, has_password: Bool, is_in_capitals: Bool }
+
+test "after any starts, only the latest usable name is the dealer" (starts: [Start; 6]) {
+  set_time_limit(5m)
+  with_server(() => {
+    first = logged_in("dealer")
+    (ann, partner) = (hire(first, "ann"), partner_of(first))
+    _ = mark(first, stock_tire(first))
+    var dealer = Named.dealer, added: List<Named> = [:dealer]
+    var open: List<TestClient> = [first], ended = List<TestClient>()
+
+    for next in starts {
+      name = if next.named == :nobody { "" } else { next.named.name }
+      typed = if next.is_in_capitals { name.upper_ascii() } else { copy name }
+      password = if next.has_password { password_of(name) } else { "" }
+      start(["DEALER_NAME={typed}", "DEALER_PASSWORD={password}"])
+
+      if next.has_password and next.named is not :nobody | :ann { added.push_unique(next.named) }
+      if added.has(next.named) and next.named != dealer {
+        dealer = next.named
+        ended.append(replace(edit open, []))
+      }
+
+      expect acting_dealers(Named.all.map(one => copy one.name)) == [dealer.name]
+      expect ended.all(session => session.get("/tires").status() == 401)
+      expect open.all(is_dealer)
+      expect ann.get("/tires").status() == 200 and try_login("ann").status() == 200
+      expect partner.get("/tires").int_at("items.size") == 1
+      open.push(logged_in(dealer.name))
+    }
+  })
+}
+
+// Starts another copy of the server beside the first, and waits until it answers.
+fn start_copy(name: Str, port: net.Port) {
+  _ = start_command("PORT={port} DEALER_NAME={name} DEALER_PASSWORD='{password_of(name)}'")
+  visitor = anonymous().with_port(port)
+  expect becomes_true(1m, () => visitor.get("/healthz").end is :status(200))
+}
+
+test "copies that start at once leave one dealer, even on a copy that's still running" {
+  set_time_limit(5m)
+  names: List<Text> = [each("dealer2", "dealer3"), "dealer4"]
+  ports: List<net.Port> = [9001, 9002]
+  with_server(() => {
+    start_as("dealer2")
+    start_as("dealer")
+    former = logged_in("dealer")
+    _ = simulate(only: [], () => tasks.map_index(2, i => start_copy(names[i], ports[i])))
+
+    expect former.get("/tires").status() == 401
+    acting = acting_dealers(["dealer", "dealer2", "dealer3", "dealer4"])
+    expect acting.size == 1 and names.has(acting[0])
+  })
+}
+
+test "a start that's cut short never leaves two dealers, or none" {
+  set_time_limit(5m)
+  name = each("dealer2", "dealer3")
+  with_server(() => {
+    start_as("dealer2")
+    start_as("dealer")
+
+    // Only the first copy is left running, so nothing finishes what the second began.
+    _ = simulate(only: [:process_crash, :lost_reply], () => {
+      second = start_command("PORT=9001 DEALER_NAME={name} DEALER_PASSWORD='{password_of(name)}'")
+      _ = second.wait_for_exit(5s)
+    })
+
+    expect acting_dealers(["dealer", "dealer2", "dealer3"]).size == 1
+    start_as(name)
+    expect acting_dealers(["dealer", "dealer2", "dealer3"]) == [name]
   })
 }
