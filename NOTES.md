@@ -1,11 +1,6 @@
 # Notes
 
 ## Open questions
-- **Should a new dealer's account end the old one?** For a lost password you start with a new
-  `DEALER_NAME`, but the old account can still mark tires and issue keys, and no route removes it.
-  That matters if the password was stolen. For now, shut it out in the database with
-  `update st_member set disabled = true where name = '…'`, and revoke any keys that you don't know.
-  A start could do the first, but a mistyped name would then lock the real dealer out.
 - **May a partner learn that there are unmarked tires?** They never see one. But gaps in the ids show
   how many were entered, and a search by size takes a little longer if many unmarked tires have it.
   Hiding that would take random ids, and an index of just the marked tires.
@@ -22,8 +17,6 @@
   rear tires, ask for axles once in each size.
 - **Must an axle's tires share a brand or a load index?** The spec doesn't say so, and they needn't.
   A client who cares puts it in the filter.
-- **Is "the dealer" one person or the whole shop?** Here it's one account. Counter staff keep the
-  stock, but only the dealer marks tires for partners and hands out keys.
 
 ## Rules that must always hold
 1. Two tires on one axle share a size, have tread depths within 2 mm of each other, and have date
@@ -33,6 +26,8 @@
 4. The pairs closest in wear come first, and I'm never told that there's no set when there is one.
 5. A partner's key only ever sees tires that the dealer has marked for partners, and changes nothing.
 6. Only the dealer puts that mark on a tire or takes it off.
+7. Only one account at a time can act as the dealer, and a start with the right name always lets me
+   back in.
 
 ## Other rules
 - Both limits include their ends: treads exactly 2.0 mm apart match, and so do 2323 and 2324.
@@ -60,4 +55,6 @@
   tire gets 404.
 - A key belongs to its shop, and works until it's revoked or the shop is removed, even if the dealer
   changes their password.
-- `DEALER_NAME` adds a dealer's account only the first time that the name is seen.
+- `DEALER_NAME` ignores case, and `DEALER_PASSWORD` is only used when the name is new.
+- A former dealer's login gets 403 `shut_out`. Their account is still listed by `GET /staff` as a
+  dealer's, and can't be removed.

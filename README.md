@@ -35,6 +35,20 @@ Offer one of them to partners, and give a shop a key. The key is only shown once
     KEY=$(as_dealer $URL/partners/1/keys --json '{"label": "till", "password": "choose a long one"}' | field key)
     curl -s -H "Authorization: Bearer $KEY" $URL/tires
 
+## If the dealer's password is lost or stolen
+
+The dealer is one account: the one that `DEALER_NAME` named at the latest start. So start again with
+a new `DEALER_NAME` and `DEALER_PASSWORD`. From then on no other dealer's account can log in, and
+their sessions have ended for good, on every copy of the server.
+
+- **Change the name for every copy.** A start with an earlier name makes that account the dealer
+  again, with its own password. That undoes a mistyped name, but would also let a thief back in.
+- **Check that you can log in with the new name.** A start with no name, a clerk's name, or a new
+  name without a usable password shuts nobody out, and says so in the log.
+- **After a theft, go through the clerks, partners, keys and marks,** which all stay as they were.
+  Read `GET /staff`, `GET /partners`, `GET /partners/:id/keys` for each partner, and
+  `GET /tires?filter=for_partners`, and remove, revoke or unmark whatever you don't know.
+
 ## Routes
 
 The dealer may do all that staff may, and staff all that partners may.
@@ -112,6 +126,8 @@ These run on a real Postgres:
 - No route lets a partner change the stock, or counter staff write a mark. That test finds new routes
   by itself.
 - Only the dealer manages accounts, partners and keys.
+- Generated sequences of starts each leave one dealer. So do two copies that start at once, and one
+  that's killed as it starts.
 - A car's second pair is the closest one left that could go with its first.
 - Which of equally close pairs comes first, reading sizes, and reading and writing JSON.
 - No comparison of the longest values uses up a request's CPU time.

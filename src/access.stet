@@ -96,3 +96,9 @@ pub Partners is row_ids.Table {
 }
 
 pub fn partners(_: Dealer) -> sql.Writable<Partners, sql.Everyone> { Partners.rows() }
+
+pub type Appointment {}
+Appointment is tables.Shared { name = "appointment" }
+
+// Only a start uses this, and it has no caller.
+pub fn appointment() -> sql.Writable<Appointment, sql.Everyone> { Appointment.rows() }

@@ -50,5 +50,13 @@ pub Migrations is db.Schema {
       "create table partner (id bigserial primary key, name text not null)",
     ),
     api_keys_sql.create_table,
+    // The account that the latest start made the dealer. It has one row at most.
+    db.step(
+      "create_appointment",
+      """
+        create table appointment (member_id text primary key references st_member);
+        create unique index only_one_appointment on appointment ((true))
+        """,
+    ),
   ]
 }

@@ -20,9 +20,10 @@ import ./staff
 import ./stock
 
 // A statement gets its rows from one of these. Each takes the dealer or staff, apart from
-// `visible_tires`.
+// `appointment` and `visible_tires`.
 claim never uses tables.Shared.rows except [
   access.all_tires,
+  access.appointment,
   access.markable_tires,
   access.partners,
   access.unmarked_tires,
@@ -36,6 +37,10 @@ claim never uses tables.Shared.whole except [access.Tires.column, access.Partner
 claim never uses access.visible_tires except [search.find_page, search.show_tire]
 
 fn add_routes(edit router: http.Router<Text>) {
+  // Only a start can change which account is the dealer.
+  claim never uses access.appointment
+  claim never uses members.allowed_by_app
+
   // Only staff may call a route that writes, unless it's about the caller's own login.
   claim before http.Router.adds(_, route, _) {
     not route.writes
@@ -68,9 +73,7 @@ fn main() {
   var opened = db.open_from_settings(db.all_serializable(), plain: db.plain_of<database.Migrations>)
   opened.migrate<database.Migrations>()
 
-  with Db = opened, session.Sessions = session_sql.in_db() {
-    members.add_admin_from_env("DEALER_NAME", "DEALER_PASSWORD", access.accounts, Role.dealer.rank)
-  }
+  with Db = opened, session.Sessions = session_sql.in_db() { staff.appoint_dealer() }
 
   cores.each(config.core_count(port), _ => {
     with Db = opened, session.Sessions = session_sql.in_db() {

@@ -1,7 +1,7 @@
 import net
 import tasks
 import server/scenarios {
-  Reply, TestClient, anonymous, as_user, becomes_true, start, start_command,
+  Reply, TestClient, anonymous, as_user, becomes_true, checkpoint, start, start_command,
 }
 import server/test_db
 import ./shop {
@@ -169,5 +169,53 @@ test "a start that's cut short never leaves two dealers, or none" {
     expect acting_dealers(["dealer", "dealer2", "dealer3"]).size == 1
     start_as(name)
     expect acting_dealers(["dealer", "dealer2", "dealer3"]) == [name]
+  })
+}
+
+// This is done behind the library's back, so it ends no session.
+fn set_all_disabled(disabled: Bool) {
+  with db.Pool = db.new_pool(), db.Db = test_db.of_scene() {
+    db.transaction(tx => { _ = tx.execute("update st_member set disabled = {disabled}") })
+  }
+}
+
+test "a session that was shut out in the database doesn't come back with its account" {
+  with_server(() => {
+    stolen = logged_in("dealer")
+    set_all_disabled(true)
+    if each(false, true) { start_as("dealer2") }
+    start_as("dealer")
+    expect is_dealer(logged_in("dealer"))
+    expect stolen.get("/tires").status() == 401
+  })
+}
+
+test "of two dealers that an earlier build left, a start keeps the one that it names" {
+  (named, other) = each(("dealer", "dealer2"), ("dealer2", "dealer"))
+  with_server(() => {
+    start_as("dealer2")
+    set_all_disabled(false)
+    (kept, ended) = (logged_in(named), logged_in(other))
+    start_as(named)
+    expect is_dealer(kept) and ended.get("/tires").status() == 401
+    expect acting_dealers(["dealer", "dealer2"]) == [named]
+  })
+}
+
+test "a name that couldn't be used is logged, and works once it can be" {
+  with_server(() => {
+    dealer = logged_in("dealer")
+    _ = hire(dealer, "ann")
+    for (name, password) in [("ann", "a long enough one"), ("bo", "short")] {
+      since = checkpoint()
+      start(["DEALER_NAME={name}", "DEALER_PASSWORD={password}"])
+      expect since.was_logged("nobody was shut out") and is_dealer(dealer)
+    }
+
+    expect dealer.delete("/staff/{dealer.get("/staff").text_at("items.1.id")}").status() == 204
+    for name in ["ann", "bo"] {
+      start_as(name)
+      expect acting_dealers(["dealer", "ann", "bo"]) == [name]
+    }
   })
 }
