@@ -1,6 +1,6 @@
-import server/scenarios { TestClient }
+import server/scenarios { TestClient, anonymous }
 import ./shop {
-  NewTire, found_ids, logged_in, partner_of, propose, search, stock_tire, with_server,
+  NewTire, found_ids, logged_in, mark, partner_of, propose, search, stock_tire, with_server,
 }
 
 with scenarios
@@ -135,6 +135,31 @@ test "no comparison of the longest values uses up a request's time, wherever it 
           expect search(dealer, filter).status() is 200 | 400
         }
       }
+    }
+  })
+}
+
+test "a name in the query that the route doesn't take is refused by name" {
+  with_server(() => {
+    dealer = stocked_dealer()
+    for id in 1..=4 { _ = mark(dealer, id) }
+    slips: List<(Text, Text)> = [
+      ("/proposals/axles?size=205/55R16", "size"),
+      ("/proposals/cars?filtre=x", "filtre"),
+      ("/proposals/axles?sort=size", "sort"),
+      ("/tires?limit=5&brand=Nokian", "brand"),
+    ]
+
+    for client in [dealer, partner_of(dealer)] {
+      for (address, name) in slips {
+        refusal = client.get(address)
+        expect refusal.status() == 400 and refusal.text_at("error").contains(name)
+        expect anonymous().get(address).status() == 401
+      }
+
+      first = client.get("/tires?sort=size&limit=1")
+      expect found_ids(first) == [4]
+      expect found_ids(client.get("/tires?sort=size&limit=1&after={first.text_at("next")}")) == [1]
     }
   })
 }
