@@ -1,4 +1,5 @@
-import server/scenarios { TestClient, anonymous }
+import server/scenarios { TestClient, anonymous, served_routes }
+import ./plain_filters
 import ./shop {
   NewTire, found_ids, logged_in, mark, partner_of, propose, search, stock_tire, with_server,
 }
@@ -160,6 +161,53 @@ test "a name in the query that the route doesn't take is refused by name" {
       first = client.get("/tires?sort=size&limit=1")
       expect found_ids(first) == [4]
       expect found_ids(client.get("/tires?sort=size&limit=1&after={first.text_at("next")}")) == [1]
+    }
+  })
+}
+
+// This finds routes that are added later, too. It leaves out those for a single tire.
+fn searches_and_proposals() -> List<Text> {
+  served_routes().filter_map(((method, path)) => {
+    is_search = (path.starts_with("/tires") or path.starts_with("/proposals")) and not path.has(':')
+    if method == "GET" and is_search { copy path } else { none }
+  })
+}
+
+// README.md gives these.
+fn names_taken_by(path: Str) -> List<Text> {
+  if path == "/tires" { ["filter", "sort", "limit", "after"] } else { ["filter", "limit"] }
+}
+
+// Each name that a route takes, near misses of those, and each field of a tire.
+fn likely_names() -> List<Text> {
+  near = names_taken_by("/tires").flat_map(name => {
+    [copy name, name.upper_ascii(), "{name}s", "{name} ", "{name}[]", "?{name}", "amp;{name}"]
+  })
+
+  near + plain_filters.Field.all.map(field => copy field.name) + ["", "größe"]
+}
+
+test "no search or proposal ignores any part of its query" {
+  with_server(() => {
+    dealer = logged_in("dealer")
+    paths = searches_and_proposals()
+    expect paths.size >= 3
+    for path in paths {
+      for name in likely_names() {
+        sent = name.percent_encode()
+        queries: List<Text> = if names_taken_by(path).has(name) {
+          // These are read, so a value that makes no sense is refused, and so is a second value.
+          ["{sent}=(", "{sent}=&{sent}=", "{sent}=1&{sent}=2"]
+        } else {
+          ["{sent}=", "{sent}=1&filter=true", "filter=true&{sent}=1", "limit=0&{sent}=1"]
+        }
+
+        for query in queries {
+          refusal = dealer.get("{path}?{query}")
+          expect (path, query, refusal.status()) == (path, query, 400)
+          if not names_taken_by(path).has(name) { expect refusal.text_at("error").contains(name) }
+        }
+      }
     }
   })
 }
