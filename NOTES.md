@@ -4,9 +4,6 @@
 - **May a partner learn that there are unmarked tires?** They never see one. But gaps in the ids show
   how many were entered, and a search by size takes a little longer if many unmarked tires have it.
   Hiding that would take random ids, and an index of just the marked tires.
-- **Should an unknown name in an address be refused?** It's ignored, so `?size=205/55R16` or
-  `?filtre=…` gets sets from all the stock that the caller may see. Refusing it would catch that
-  slip, and break clients that add names of their own.
 - **Should a clerk's correction take a tire's mark off?** It keeps it, even if every field changes.
   So a clerk can show partners a tire that isn't the one that the dealer marked.
 - **How much may one partner ask?** There's no limit, so a shop that sends many long filters at once
@@ -28,6 +25,7 @@
 6. Only the dealer puts that mark on a tire or takes it off.
 7. Only one account at a time can act as the dealer, and a start with the right name always lets me
    back in.
+8. A search or a proposal never silently ignores part of its query.
 
 ## Other rules
 - Both limits include their ends: treads exactly 2.0 mm apart match, and so do 2323 and 2324.

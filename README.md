@@ -73,6 +73,9 @@ A proposal is `{"sets": […]}`. An axle is `{"tread_gap_mm": 0.7, "tires": [tir
 `{"front": axle, "rear": axle}`. Send an `Idempotency-Key` header with a new tire, so that a retry
 can't add it twice.
 
+On `GET /tires` and both proposals, a name in the query that the route doesn't take gets 400, and the
+error gives that name.
+
 A filter can name a tire's six fields, `id` and `for_partners`, and gets 400 for any other. It has
 `=`, `!=`, `<`, `<=`, `>`, `>=`, `in`, `contains`, `starts_with`, `like`, `and`, `or`, `not` and
 parentheses. A date code is the sidewall's week and year, in quotes, and compares by age:
@@ -119,6 +122,7 @@ These run on a real Postgres:
 - A search returns just the tires that pass the filter. Each field is tried with each comparison,
   alone and in generated filters, in searches and in proposals, against a plain model. So is each
   comparison of one field with another.
+- A search or a proposal refuses a name in its query that it doesn't take, and two values for one.
 - Signing in gives the right role, so a partner's key is never staff. A key stops working when it's
   revoked.
 - An unmarked tire doesn't show through a refusal, a page's cursor or the 422 for too many tires, and

@@ -4,6 +4,7 @@ import server/db
 import server/http { Request }
 import server/verbs { Verbs }
 import ./access { Searcher }
+import ./query
 import ./replies { AxleProposal, CarProposal, SetCount }
 import ./search
 import ./tire { Tire }
@@ -20,8 +21,14 @@ pub fn add_routes(edit router: http.Router<Text>) {
 const max_candidates = 10_000
 
 data Wanted is http.Query { filter: Text = "", limit: SetCount? = none }
+Wanted is query.Names { names = ["filter", "limit"] }
 
-fn propose_axles(searcher: Searcher, request: Request, wanted: Wanted) -> AxleProposal {
+fn propose_axles(
+  searcher: Searcher,
+  request: Request,
+  _: query.Only<Wanted>,
+  wanted: Wanted,
+) -> AxleProposal {
   claim if succeeds {
     any candidates(by, filter) returned stock {
       identical(by, searcher)
@@ -38,7 +45,12 @@ fn propose_axles(searcher: Searcher, request: Request, wanted: Wanted) -> AxlePr
   proposal
 }
 
-fn propose_cars(searcher: Searcher, request: Request, wanted: Wanted) -> CarProposal {
+fn propose_cars(
+  searcher: Searcher,
+  request: Request,
+  _: query.Only<Wanted>,
+  wanted: Wanted,
+) -> CarProposal {
   claim if succeeds {
     any candidates(by, filter) returned stock {
       identical(by, searcher)

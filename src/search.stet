@@ -7,6 +7,7 @@ import server/http
 import server/owned
 import server/verbs { Verbs }
 import ./access { Searcher, Tires }
+import ./query
 import ./tire { DateCode, Tire }
 
 pub fn add_routes(edit router: http.Router<Text>) {
@@ -18,7 +19,15 @@ pub fn add_routes(edit router: http.Router<Text>) {
 
 data Search is http.Query { filter: Text = "", sort: Text = "" }
 
-fn list_tires(searcher: Searcher, search: Search, paging: owned.Wanted<500>) -> Page<Tire> {
+// The last two are paging's.
+Search is query.Names { names = ["filter", "sort", "limit", "after"] }
+
+fn list_tires(
+  searcher: Searcher,
+  _: query.Only<Search>,
+  search: Search,
+  paging: owned.Wanted<500>,
+) -> Page<Tire> {
   claim if succeeds and searcher.staff is none {
     every one in result.items { one.for_partners }
   }

@@ -197,7 +197,7 @@ test "no search or proposal ignores any part of its query" {
         sent = name.percent_encode()
         queries: List<Text> = if names_taken_by(path).has(name) {
           // These are read, so a value that makes no sense is refused, and so is a second value.
-          ["{sent}=(", "{sent}=&{sent}=", "{sent}=1&{sent}=2"]
+          ["{sent}=(", "{sent}=(&{sent}=", "{sent}=&{sent}=(", "{sent}=1&{sent}=2"]
         } else {
           ["{sent}=", "{sent}=1&filter=true", "filter=true&{sent}=1", "limit=0&{sent}=1"]
         }
