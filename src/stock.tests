@@ -1,5 +1,5 @@
 import tasks
-import server/scenarios { kill, start }
+import server/scenarios { Reply, TestClient, kill, start }
 import ./shop { NewTire, hire, logged_in, mark, post_tire, stock_tire, with_server }
 
 with scenarios
@@ -120,5 +120,49 @@ test "a retry doesn't add a tire twice, even if a reply is lost" {
     _ = simulate(only: [:lost_reply], () => post_tire(dealer))
     expect post_tire(dealer).status() == 201
     expect dealer.get("/tires").int_at("items.size") == 1
+  })
+}
+
+// ## Sizes
+
+fn set_size(staff: TestClient, id: Int, size: Str) -> Reply {
+  staff.patch("/tires/{id}", json.object().put("size", size).finish())
+}
+
+fn explains_sizes(reply: Reply) -> Bool {
+  reply.status() == 400 and reply.contains("225/45R17") and reply.contains("load index")
+}
+
+test "a size has to end with its rim" {
+  with_server(() => {
+    dealer = logged_in("dealer")
+    id = stock_tire(dealer)
+    before = dealer.get("/tires").body
+    slips: List<Text> = [
+      "225/45R17 94W",
+      "225/45R17 94",
+      "225/65R16C 112/110R",
+      "225/45R17XL",
+      "225-45-17",
+      "225/45",
+      "R17",
+      "1",
+    ]
+
+    for size in slips {
+      expect explains_sizes(post_tire(dealer, NewTire { size }))
+      expect explains_sizes(set_size(dealer, id, size))
+    }
+
+    expect dealer.get("/tires").body == before
+
+    sizes: List<Text> = [
+      "225/45 zr17", "LT265/75R16", "31x10.50R15 LT", "195R14C", "11R22.5", "7.50-16", "220/55R390",
+      "ST205/75D15",
+    ]
+
+    added = sizes.map(size => post_tire(dealer, NewTire { size }))
+    expect added.all(reply => reply.status() == 201)
+    expect added[0].text_at("size") == "225/45ZR17" and added[2].text_at("size") == "31X10.50R15LT"
   })
 }
