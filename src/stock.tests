@@ -166,3 +166,55 @@ test "a size has to end with its rim" {
     expect added[0].text_at("size") == "225/45ZR17" and added[2].text_at("size") == "31X10.50R15LT"
   })
 }
+
+// A size is one piece from each of these, in order. The first list of each pair has the pieces that
+// README.md allows there, and the second has slips.
+const size_pieces: List<(List<Text>, List<Text>)> = [
+  (
+    ["225/45", "p 215/65 z", "31x10.50", "7", "1".repeat(24)],
+    ["", "LT", "225-45", "-7", "1".repeat(31)],
+  ),
+  (["R", " r ", "D", "B", "-"], ["", "X", "/", "--"]),
+  (
+    ["8", "17", "390", "8.5", "2 2.5", "390.5"],
+    ["", "1794", "17.", ".5", "22.55", "1.2.3", "1794.5"],
+  ),
+  (["", "C", " lt"], ["L", "T", "CC", "CLT", "LTC", "XL", " 94W", " 91B", " 112/110R", " (94Y)"]),
+]
+
+// Each size that has only allowed pieces, apart from a slip at this position if there is one.
+fn sizes_made_with(slip_at: Int?) -> List<Text> {
+  var sizes: List<Text> = [""]
+  for at, (allowed, slips) in size_pieces {
+    pieces = if slip_at == at { slips } else { allowed }
+    sizes = sizes.flat_map(before => pieces.map(piece => before + piece))
+  }
+
+  sizes
+}
+
+test "any size that ends with a rim is taken, new or corrected" {
+  set_time_limit(5m)
+  with_server(() => {
+    dealer = logged_in("dealer")
+    id = stock_tire(dealer)
+    for size in sizes_made_with(none) {
+      spelling = size.replace(" ", "").upper_ascii()
+      expect post_tire(dealer, NewTire { size }).text_at("size") == spelling
+      expect set_size(dealer, id, size).text_at("size") == spelling
+    }
+  })
+}
+
+test "a size with a slip in any piece is refused, new or corrected" {
+  set_time_limit(5m)
+  sizes = sizes_made_with(each(0..size_pieces.size))
+  with_server(() => {
+    dealer = logged_in("dealer")
+    id = stock_tire(dealer)
+    before = dealer.get("/tires").body
+    expect sizes.filter(size => not explains_sizes(post_tire(dealer, NewTire { size }))) == []
+    expect sizes.filter(size => not explains_sizes(set_size(dealer, id, size))) == []
+    expect dealer.get("/tires").body == before
+  })
+}
