@@ -26,6 +26,7 @@
 7. Only one account at a time can act as the dealer, and a start with the right name always lets me
    back in.
 8. A search or a proposal never silently ignores part of its query.
+9. Every tire that an earlier build saved is still there, and can be found.
 
 ## Other rules
 - Both limits include their ends: treads exactly 2.0 mm apart match, and so do 2323 and 2324.
@@ -34,6 +35,8 @@
 - A date code is from 2000 or later, and one in the future is refused. Makers number weeks
   differently, so a week is taken from six days before it begins, counting from January 1.
 - A size ignores case and spaces, and is otherwise taken as written, so 225/45ZR17 isn't 225/45R17.
+- A size has up to 32 letters, digits, slashes, points and hyphens. A correction that sends a tire's
+  size back unchanged is taken even if that has no rim.
 - In a filter or a sort, a brand ignores the case of the letters A to Z.
 - A rack's case counts. But `contains`, `starts_with` and `like` ignore the case of A to Z in any
   field.

@@ -12,8 +12,18 @@ pub fn with_server(scene: fn()) { with_server_after([], scene) }
 
 // The statements run after the migrations, and before the server starts.
 pub fn with_server_after(statements: [Sql], scene: fn()) {
+  run_server(database.Migrations.steps, statements, scene)
+}
+
+// The statements run on the tables as the first release had them, and the server then migrates
+// those as it starts.
+pub fn with_old_data(statements: [Sql], scene: fn()) {
+  run_server(database.Migrations.steps[..8], statements, scene)
+}
+
+fn run_server(migrated: [db.Step], statements: [Sql], scene: fn()) {
   settings = ["DEALER_NAME=dealer", "DEALER_PASSWORD={password_of("dealer")}"]
-  test_db.run(main.main, database.Migrations.steps, settings: settings, inserts: statements, scene)
+  test_db.run(main.main, migrated, settings: settings, inserts: statements, scene)
 }
 
 pub fn password_of(name: Str) -> Text { "{name} has a long password" }

@@ -38,7 +38,15 @@ fn refuse_future(edit tx: Tx, code: DateCode) {
   }
 }
 
+// A size such as 225/45R17 94W would otherwise be saved as one that no other tire has.
+fn refuse_rimless(size: TireSize) {
+  if not size.ends_with_rim() {
+    fail error.with_field(error.bad_request("it {tire.size_advice}"), "size")
+  }
+}
+
 fn add_tire(staff: Staff<Text>, edit tx: Tx, new: Details) -> Created<Tire> {
+  refuse_rimless(new.size)
   refuse_future(edit tx, new.date_code)
   Created(row.required(tx.execute_one<Tire>("""
     insert into {access.unmarked_tires(staff)} (size, brand, tread_mm, load_index, date_code, rack)
@@ -51,6 +59,7 @@ fn correct_tire(staff: Staff<Text>, edit tx: Tx, id: Int, patch: http.Patch<Deta
   tires = access.all_tires(staff)
   before = error.found(tx.find<Editable>(tires, id))
   details = patch.applied_to(before.details)
+  if details.size != before.details.size { refuse_rimless(details.size) }
   refuse_future(edit tx, details.date_code)
   tx.save(tires, before, Editable { id, details })
   row.required(tx.find<Tire>(tires, id))

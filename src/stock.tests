@@ -1,6 +1,9 @@
 import tasks
 import server/scenarios { Reply, TestClient, kill, start }
-import ./shop { NewTire, hire, logged_in, mark, post_tire, stock_tire, with_server }
+import ./shop {
+  NewTire, axle_ids, found_ids, hire, logged_in, mark, post_tire, propose, search, stock_tire,
+  with_server,
+}
 
 with scenarios
 
@@ -216,5 +219,34 @@ test "a size with a slip in any piece is refused, new or corrected" {
     expect sizes.filter(size => not explains_sizes(post_tire(dealer, NewTire { size }))) == []
     expect sizes.filter(size => not explains_sizes(set_size(dealer, id, size))) == []
     expect dealer.get("/tires").body == before
+  })
+}
+
+const rimless_stock: Sql = """
+  insert into tire (size, brand, tread_mm, load_index, date_code, rack)
+  select size, 'Nokian', 6.5, 94, '2324', 'A1' from unnest(array['225/45R1794W', '1', '225-45-17']) size
+  """
+
+test "a tire that was saved with no rim is still found, corrected and removed" {
+  shop.with_old_data([rimless_stock], () => {
+    dealer = logged_in("dealer")
+    for i, size in ["225/45R17 94W", "1", "225-45-17"] {
+      id = i + 1
+      expect found_ids(search(dealer, "size = \"{size}\"")) == [id]
+      expect dealer.get("/tires/{id}").text_at("size") == size.replace(" ", "")
+      expect dealer.patch("/tires/{id}", `{"rack":"B2"}`).text_at("rack") == "B2"
+      expect mark(dealer, id).status() == 200
+
+      // A client may send back every field, including those that it hasn't changed.
+      expect dealer.patch("/tires/{id}", json.encode(NewTire { size })).text_at("rack") == "A1"
+      expect explains_sizes(set_size(dealer, id, "225/45"))
+    }
+
+    expect axle_ids(propose(dealer, "axles")) == []
+    expect set_size(dealer, 1, "225/45R17").status() == 200
+    expect dealer.delete("/tires/2").status() == 204
+    expect found_ids(search(dealer, "")) == [1, 3]
+    added = stock_tire(dealer)
+    expect axle_ids(propose(dealer, "axles")) == [(1, added)]
   })
 }

@@ -37,8 +37,12 @@ pub TireSize is Shown {
   fn text(self) -> Text { @spelling }
 }
 
+pub const size_advice: Literal =
+  "must be a tire size such as 225/45R17, ending with its rim. The load index goes in its own field"
+
+// This takes a size with no rim, since tires that were saved with one still have to be read.
 pub TireSize is FromText {
-  misfit = "must be a tire size, such as 225/45R17"
+  misfit = size_advice
 
   fn read(text: Str) -> TireSize? {
     spelling = standard_spelling(text)
@@ -50,6 +54,22 @@ pub TireSize is FromText {
 }
 
 pub fn standard_spelling(size: Str) -> Text { size.replace(" ", "").upper_ascii() }
+
+// A rim is like R17, -16, R22.5 or R14C. What's before it has a digit, and no hyphen.
+pub fn TireSize.ends_with_rim(self) -> Bool {
+  rest = @spelling.strip_suffix("C") else @spelling.trim_suffix("LT")
+  at = rest.bytes.find_last_where(byte => byte is 'R' | 'D' | 'B' | '-') else return false
+  before = rest.bytes[..at]
+  (whole, tenths) = rest.bytes[at + 1..].cut('.')
+  are_digits(whole, most: 3)
+    and are_digits(tenths else "0", most: 1)
+    and before.any(byte => byte.is_digit())
+    and not before.has('-')
+}
+
+fn are_digits(text: [u8], most: Int) -> Bool {
+  1 <= text.size <= most and text.all(byte => byte.is_digit())
+}
 
 pub type Week = Int where 1 <= it <= 53
 pub type Year = Int where 2000 <= it <= 2099

@@ -84,7 +84,7 @@ def check():
     assert propose(token, "cars", 91) > 9_900
 
     # With a size for each, no tire is ever paired, which makes the longest search.
-    add_tires(token, 94, lambda i: f"{i:032}")
+    add_tires(token, 94, lambda i: f"{i:029}R17")
     with ThreadPoolExecutor(4) as pool:
         assert list(pool.map(lambda kind: propose(token, kind, 94), ["axles", "cars"] * 2)) == [0] * 4
 
