@@ -250,3 +250,36 @@ test "a tire that was saved with no rim is still found, corrected and removed" {
     expect axle_ids(propose(dealer, "axles")) == [(1, added)]
   })
 }
+
+// ## Spaces around a brand or a rack
+
+test "a stray space doesn't hide a new tire" {
+  with_server(() => {
+    dealer = logged_in("dealer")
+    _ = stock_tire(dealer)
+    added = post_tire(dealer, NewTire { brand: " BF Goodrich ", rack: "C 2 " })
+    expect added.text_at("brand") == "BF Goodrich" and added.text_at("rack") == "C 2"
+    expect found_ids(search(dealer, `brand = "bf goodrich" and rack = "C 2"`)) == [2]
+    expect post_tire(dealer, NewTire { brand: "   " }).status() == 400
+  })
+}
+
+const copied_from_sidewall: Sql = """
+  insert into tire (size, brand, tread_mm, load_index, date_code, rack)
+  values ('225/45R1794W', ' Nokian ', 6.5, 94, '2324', 'A1')
+  """
+
+test "a stray space doesn't hide a tire that was saved earlier" {
+  shop.with_old_data([copied_from_sidewall], () => {
+    dealer = logged_in("dealer")
+    found = search(dealer, `size = "225/45R17 94W" and brand = "nokian"`)
+    expect found_ids(found) == [1]
+    expect found.text_at("items.0.size") == "225/45R1794W"
+    expect found.text_at("items.0.brand") == "Nokian"
+
+    expect dealer.patch("/tires/1", `{"rack":"B2"}`).status() == 200
+    expect set_size(dealer, 1, "225/45R17").status() == 200
+    added = stock_tire(dealer)
+    expect axle_ids(propose(dealer, "axles")) == [(1, added)]
+  })
+}
