@@ -283,3 +283,87 @@ test "a stray space doesn't hide a tire that was saved earlier" {
     expect axle_ids(propose(dealer, "axles")) == [(1, added)]
   })
 }
+
+// Every character that Unicode counts as a space, such as a tab or a no-break space.
+fn all_spaces() -> List<Text> {
+  var spaces = List<Text>()
+  for code in 0..=0x10FFFF {
+    if Char.of(u32(code)) is some(char) and char.is_space() { spaces.push("{char}") }
+  }
+
+  spaces
+}
+
+// Each is a text as it's sent, and as it should be saved.
+fn padded_labels() -> List<(Text, Text)> {
+  var labels = List<(Text, Text)>()
+  for space in all_spaces() {
+    for label in ["v{space}{space}v", "Š".repeat(100)] {
+      for sent in ["{space}{label}", "{label}{space}", " {space}{label}{space} "] {
+        labels.push((sent, label))
+      }
+    }
+  }
+
+  labels
+}
+
+fn expect_labeled(client: TestClient, id: Int, label: Str) {
+  found = search(client, "id = {id} and brand = \"{label}\" and rack = \"{label}\"")
+  expect (label, found_ids(found)) == (label, [id])
+  expect found.text_at("items.0.brand") == label and found.text_at("items.0.rack") == label
+}
+
+test "any space is dropped from the ends of a brand or a rack, new or corrected" {
+  set_time_limit(2m)
+  with_server(() => {
+    dealer = logged_in("dealer")
+    for (sent, label) in padded_labels() {
+      expect_labeled(dealer, stock_tire(dealer, NewTire { brand: sent, rack: sent }), label)
+
+      id = stock_tire(dealer)
+      _ = dealer.patch("/tires/{id}", json.object().put("brand", sent).put("rack", sent).finish())
+      expect_labeled(dealer, id, label)
+    }
+
+    for space in all_spaces() {
+      expect post_tire(dealer, NewTire { rack: space }).status() == 400
+    }
+
+    expect post_tire(dealer, NewTire { brand: " {"a".repeat(101)} " }).status() == 400
+  })
+}
+
+// Tire n has character n at the ends and in the middle. None after U+3000 is a space.
+const stock_of_each_character: Sql = """
+  insert into tire (size, brand, tread_mm, load_index, date_code, rack, for_partners)
+  select '225/45R17', concat(c, 'a', c, 'b', c), 6.5, 94, '2324', concat(c, c, 'A', c, '1', c, c), n % 2 = 0
+  from generate_series(1, 12300) n, chr(n) c order by n
+  """
+
+test "tires that were saved earlier lose just the spaces at the ends of a brand or a rack" {
+  set_time_limit(2m)
+  shop.with_old_data([stock_of_each_character], () => {
+    dealer = logged_in("dealer")
+    var seen = 0, after: Text? = ""
+    while after is some(cursor) {
+      page = json.decode<db.Page<Tire>>(dealer.get("/tires?after={cursor}").body)
+      for one in page.items {
+        seen += 1
+        char = Char.of(u32(seen)) else panic("that isn't a character")
+        end = if char.is_space() { "" } else { "{char}" }
+        expect one.id.value == seen and one.for_partners == (seen % 2 == 0)
+        expect (one.brand, one.rack) == ("{end}a{char}b{end}", "{end}{end}A{char}1{end}{end}")
+      }
+
+      after = page.next
+    }
+
+    expect seen == 12_300
+  })
+}
+
+// So dropping them can't leave a saved brand or rack empty, and its tire unreadable.
+test "a brand or a rack could never be just spaces" {
+  expect all_spaces().all(space => space.is_blank())
+}
