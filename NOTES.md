@@ -43,6 +43,9 @@
 - Two fields are compared just as a reply shows them, so `brand = rack` goes by case. A brand and a
   size can only be compared by those three words, and a date code with no other field.
 - One side of a `like` has to be a field.
+- Spaces are dropped from both ends of a brand and a rack, before their characters are counted. Tabs,
+  line breaks and no-break spaces count as spaces there. A filter's text keeps its spaces, so
+  `rack = "A1 "` finds nothing.
 - A load index is one number from 0 to 279, and a brand, a rack or a partner's name has up to 100
   characters.
 - The closest pairs are taken first, even if other pairs would have made more sets. But a size's last

@@ -140,6 +140,8 @@ These run on a real Postgres:
   that's killed as it starts.
 - A car's second pair is the closest one left that could go with its first.
 - Which of equally close pairs comes first, reading sizes, and reading and writing JSON.
+- A new or a corrected size ends with its rim, and a brand or a rack loses the spaces at its ends.
+  Tires from before those rules are still found, and can be corrected.
 - No comparison of the longest values uses up a request's CPU time.
 - A date code for today is taken, however its maker numbers weeks, and one for 13 days on is refused.
 - Retries, staff who act at the same time, and proposals from 10,000 tires.

@@ -1,4 +1,5 @@
 // The tables.
+import sql
 import server/api_keys_sql
 import server/db
 import server/idempotency_sql
@@ -58,5 +59,22 @@ pub Migrations is db.Schema {
         create unique index only_one_appointment on appointment ((true))
         """,
     ),
+    // The check also keeps an older copy that's still serving from saving an untrimmed tire.
+    db.step(
+      "trim_brands_and_racks",
+      """
+        alter table tire add constraint brand_and_rack_are_trimmed
+          check (brand = btrim(brand, {spaces}) and rack = btrim(rack, {spaces})) not valid;
+        update tire set brand = btrim(brand, {spaces}), rack = btrim(rack, {spaces})
+          where brand <> btrim(brand, {spaces}) or rack <> btrim(rack, {spaces});
+        alter table tire validate constraint brand_and_rack_are_trimmed
+        """,
+    ),
   ]
 }
+
+// The characters that `unicode.trim` drops. A migration has this in it, so never edit it.
+const spaces: Sql = """
+  U&'\\0009\\000A\\000B\\000C\\000D\\0020\\0085\\00A0\\1680\\2000\\2001\\2002\\2003'
+  '\\2004\\2005\\2006\\2007\\2008\\2009\\200A\\2028\\2029\\202F\\205F\\3000'
+  """

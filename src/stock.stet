@@ -9,7 +9,7 @@ import server/http { Created, Staff }
 import server/row
 import server/verbs { Verbs }
 import ./access { Dealer }
-import ./tire { DateCode, Label, LoadIndex, Tire, TireSize, Tread }
+import ./tire { DateCode, LoadIndex, Tire, TireSize, Tread, TrimmedLabel }
 
 pub fn add_routes(edit router: http.Router<Text>) {
   router.change("POST /tires", add_tire)
@@ -21,11 +21,11 @@ pub fn add_routes(edit router: http.Router<Text>) {
 // What any of the staff may set. It mustn't have `for_partners`, which is the dealer's to decide.
 data Details is Json, Row {
   size: TireSize,
-  brand: Label,
+  brand: TrimmedLabel,
   tread_mm: Tread,
   load_index: LoadIndex,
   date_code: DateCode,
-  rack: Label,
+  rack: TrimmedLabel,
 }
 
 data Editable is Row { id: Int, details: Details }

@@ -1,5 +1,6 @@
 import tasks
 import server/scenarios { Reply, TestClient, kill, start }
+import server/test_db
 import ./shop {
   NewTire, axle_ids, found_ids, hire, logged_in, mark, post_tire, propose, search, stock_tire,
   with_server,
@@ -366,4 +367,18 @@ test "tires that were saved earlier lose just the spaces at the ends of a brand 
 // So dropping them can't leave a saved brand or rack empty, and its tire unreadable.
 test "a brand or a rack could never be just spaces" {
   expect all_spaces().all(space => space.is_blank())
+}
+
+test "the database refuses a space at an end, as from an older copy of the server" {
+  with_server(() => {
+    _ = stock_tire(logged_in("dealer"))
+    with db.Pool = db.new_pool(), db.Db = test_db.of_scene() {
+      for (brand, rack) in [(" Nokian", "A1"), ("Nokian", "A1 ")] {
+        expect db.execute("update tire set brand = {brand}, rack = {rack}") fails error.Error {
+          cause: :constraint(_),
+          ..,
+        }
+      }
+    }
+  })
 }

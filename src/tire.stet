@@ -2,6 +2,7 @@
 import json { Json }
 import sql { Row }
 import time
+import unicode
 import server/row_ids { Id }
 import ./access { Tires }
 
@@ -18,6 +19,19 @@ pub data Tire is Json, Row {
 
 pub type Label = Text
   where not it.is_blank() and it.char_count() <= 100, "must have 1 to 100 characters"
+
+// A brand or a rack as it's entered. A space at either end would hide the tire from a search.
+pub type TrimmedLabel { label: Label }
+
+pub TrimmedLabel is Shown {
+  fn text(self) -> Text { @label }
+}
+
+pub TrimmedLabel is FromText {
+  misfit = "must have 1 to 100 characters"
+
+  fn read(text: Str) -> TrimmedLabel? { TrimmedLabel { label: try Label.of(unicode.trim(text)) } }
+}
 
 pub type Millimetres = Decimal(1)
 
