@@ -1,19 +1,7 @@
 # Notes
 
 ## Open questions
-- **May a partner learn that there are unmarked tires?** They never see one. But gaps in the ids show
-  how many were entered, and a search by size takes a little longer if many unmarked tires have it.
-  Hiding that would take random ids, and an index of just the marked tires.
-- **Should a clerk's correction take a tire's mark off?** It keeps it, even if every field changes.
-  So a clerk can show partners a tire that isn't the one that the dealer marked.
-- **How much may one partner ask?** There's no limit, so a shop that sends many long filters at once
-  slows everyone's searches until its key is revoked. A limit needs a number that suits your busiest
-  partner.
-- **What does a whole car need, beyond two good axles?** The spec only has rules for an axle. Here
-  all four tires share a size, and the two axles may differ in tread and age. For a car with wider
-  rear tires, ask for axles once in each size.
-- **Must an axle's tires share a brand or a load index?** The spec doesn't say so, and they needn't.
-  A client who cares puts it in the filter.
+None.
 
 ## Rules that must always hold
 1. Two tires on one axle share a size, have tread depths within 2 mm of each other, and have date
@@ -31,6 +19,8 @@
 ## Other rules
 - Both limits include their ends: treads exactly 2.0 mm apart match, and so do 2323 and 2324.
 - A tread has at most one decimal place, from 0 to 200 mm. A finer one is refused, and not rounded.
+- An axle's tires needn't share a brand or a load index.
+- A car is two good axles of one size, which may differ from each other in tread and age.
 - No tread is too worn and no tire too old to be proposed. That's for the filter to say.
 - A date code is from 2000 or later, and one in the future is refused. Makers number weeks
   differently, so a week is taken from six days before it begins, counting from January 1.
@@ -54,11 +44,13 @@
   a pair's treads are equal, its older tire counts.
 - A proposal reserves nothing, so two callers may be offered the same tire.
 - A proposal gets 422 if over 10,000 tires pass its filter.
-- A new tire isn't for partners until it's marked, and correcting it keeps its mark.
+- A new tire isn't for partners until it's marked, and correcting it keeps its mark, even if a
+  clerk changes every field.
 - All partners see the same marked tires, with all their fields, including the rack. An unmarked
-  tire gets 404.
+  tire gets 404. A partner may be able to tell that unmarked tires exist, as by gaps in the ids.
+- There's no limit on how much a partner asks.
 - A key belongs to its shop, and works until it's revoked or the shop is removed, even if the dealer
-  changes their password.
+  changes their password or another account becomes the dealer.
 - `DEALER_NAME` ignores case, and `DEALER_PASSWORD` is only used when the name is new.
 - A former dealer's login gets 403 `shut_out`. Their account is still listed by `GET /staff` as a
   dealer's, and can't be removed.
