@@ -37,7 +37,7 @@ claim never uses tables.Shared.whole except [access.Tires.column, access.Partner
 claim never uses access.visible_tires except [search.find_page, search.show_tire]
 
 fn add_routes(edit router: http.Router<Text>) {
-  // Only a start can change which account is the dealer.
+  // These are how a start appoints the dealer, and no route may use them.
   claim never uses access.appointment
   claim never uses members.allowed_by_app
 

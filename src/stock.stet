@@ -41,7 +41,7 @@ fn refuse_future(edit tx: Tx, code: DateCode) {
 // A size such as 225/45R17 94W would otherwise be saved as one that no other tire has.
 fn refuse_rimless(size: TireSize) {
   if not size.ends_with_rim() {
-    fail error.with_field(error.bad_request("it {tire.size_advice}"), "size")
+    fail error.with_field(error.bad_request("{tire.size_advice}"), "size")
   }
 }
 
