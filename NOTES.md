@@ -1,7 +1,12 @@
 # Notes
 
 ## Open questions
-None.
+- **What if an earlier build left two dealers, and no start has named one since?** A start that names
+  no usable account shuts nobody out, so both can still act, in spite of rule 7. Nothing says which
+  is yours. Start once with your `DEALER_NAME`, and there's only ever one from then on.
+- **Should a space inside a rim's number be refused?** Spaces are dropped first, so a one-digit rim
+  and a load index pass for a three-digit rim: "4.00-8 55" is saved as 4.00-855. Rims of 10 inches
+  and up aren't affected, unless the load index has one digit.
 
 ## Rules that must always hold
 1. Two tires on one axle share a size, have tread depths within 2 mm of each other, and have date
