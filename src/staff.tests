@@ -163,7 +163,10 @@ test "a start that's cut short never leaves two dealers, or none" {
     // Only the first copy is left running, so nothing finishes what the second began.
     _ = simulate(only: [:process_crash, :lost_reply], () => {
       second = start_command("PORT=9001 DEALER_NAME={name} DEALER_PASSWORD='{password_of(name)}'")
-      _ = second.wait_for_exit(5s)
+      expect becomes_true(
+        1h,
+        () => second.exit_code() is not none or second.stdout().contains("ready"),
+      )
     })
 
     expect acting_dealers(["dealer", "dealer2", "dealer3"]).size == 1
