@@ -1,25 +1,28 @@
 # Notes
 
 ## Open questions
-- **What if an earlier build left two dealers, and no start has named one since?** A start that names
-  no usable account shuts nobody out, so both can still act, in spite of rule 7. Nothing says which
-  is yours. Start once with your `DEALER_NAME`, and there's only ever one from then on.
-- **Should a space inside a rim's number be refused?** Spaces are dropped first, so a one-digit rim
-  and a load index pass for a three-digit rim: "4.00-8 55" is saved as 4.00-855. Rims of 10 inches
-  and up aren't affected, unless the load index has one digit.
+None.
 
 ## Rules that must always hold
 1. Two tires on one axle share a size, have tread depths within 2 mm of each other, and have date
    codes within a year of each other.
 2. Every tire in a proposed set passes my filter.
 3. No tire appears twice in one proposal.
-4. The pairs closest in wear come first, and I'm never told that there's no set when there is one.
-5. A partner's key only ever sees tires that the dealer has marked for partners, and changes nothing.
+4. The pairs closest in wear come first, and I'm never told that there's no set when there is one
+   among the tires that aren't held.
+5. A partner's key only ever sees tires that the dealer has marked for partners. It places and
+   releases its own shop's holds, changes nothing else, and can't sell.
 6. Only the dealer puts that mark on a tire or takes it off.
 7. Only one account at a time can act as the dealer, and a start with the right name always lets me
    back in.
 8. A search or a proposal never silently ignores part of its query.
 9. Every tire that an earlier build saved is still there, and can be found.
+10. No tire is ever in two live holds or sold twice, and a hold is placed, ended or sold whole, however
+    many callers act at once on however many copies.
+11. No proposal offers a held tire, and the tires of a live hold are always still the set that was
+    promised.
+12. A partner never sees or ends a hold that isn't its shop's.
+13. An ended hold never comes back.
 
 ## Other rules
 - Both limits include their ends: treads exactly 2.0 mm apart match, and so do 2323 and 2324.
@@ -32,6 +35,7 @@
 - A size ignores case and spaces, and is otherwise taken as written, so 225/45ZR17 isn't 225/45R17.
 - A size has up to 32 letters, digits, slashes, points and hyphens. A correction that sends a tire's
   size back unchanged is taken even if that has no rim.
+- Spaces are dropped even inside a rim's number, so "4.00-8 55" is saved as 4.00-855.
 - In a filter or a sort, a brand ignores the case of the letters A to Z.
 - A rack's case counts. But `contains`, `starts_with` and `like` ignore the case of A to Z in any
   field.
@@ -48,7 +52,14 @@
 - Of equally close pairs, the deeper come first, and then the one whose more worn tire is newer. If
   a pair's treads are equal, its older tire counts.
 - A proposal reserves nothing, so two callers may be offered the same tire.
-- A proposal gets 422 if over 10,000 tires pass its filter.
+- A proposal gets 422 if over 10,000 tires that aren't held pass its filter.
+- A held car's more worn axle may be at either end. Its pairs are taken as they're given, so four
+  tires get 422 even if another order would make a car.
+- A hold's note is kept as it's sent, and may be empty or null. `seconds` may be left out, but not null.
+- A hold expires by the database's clock.
+- A held tire can be marked and unmarked. A correction of one gets 400 for a bad value before it gets
+  409, and a value that's only spelled differently, as with 225/45 r17, is no change.
+- A partner's key gets 401 for a sale, as on any route for staff.
 - A new tire isn't for partners until it's marked, and correcting it keeps its mark, even if a
   clerk changes every field.
 - All partners see the same marked tires, with all their fields, including the rack. An unmarked
@@ -57,5 +68,6 @@
 - A key belongs to its shop, and works until it's revoked or the shop is removed, even if the dealer
   changes their password or another account becomes the dealer.
 - `DEALER_NAME` ignores case, and `DEALER_PASSWORD` is only used when the name is new.
+- If an earlier build left two dealers, both can act until a start names one of them.
 - A former dealer's login gets 403 `shut_out`. Their account is still listed by `GET /staff` as a
   dealer's, and can't be removed.
