@@ -97,6 +97,35 @@ pub Partners is row_ids.Table {
 
 pub fn partners(_: Dealer) -> sql.Writable<Partners, sql.Everyone> { Partners.rows() }
 
+// A `Shared` line can't hide rows. This one hides an expired hold from every statement, and from a
+// request that's repeated.
+pub type Holds {}
+
+Holds is tables.Unowned {
+  name = "hold"
+  shown_if = "expires_at > now()"
+}
+
+pub Holds is row_ids.Table {
+  Key = Int
+  fn column() -> row_ids.Column { Holds.whole().ids_in("id") }
+}
+
+pub fn holds<C>(staff: Staff<C>) -> sql.Writable<Holds, sql.Everyone> {
+  Holds.whole().for_staff(staff)
+}
+
+// Nobody has these any more, so any caller may clear them away.
+pub fn expired_holds() -> sql.Writable<Holds, sql.Everyone> {
+  Holds.whole(hidden: :included).shared().where("expires_at <= now()")
+}
+
+pub type HeldTires {}
+HeldTires is tables.Shared { name = "held_tire" }
+
+// Which tires are in which holds, including those that have expired.
+pub fn held_tires() -> sql.Writable<HeldTires, sql.Everyone> { HeldTires.rows() }
+
 pub type Appointment {}
 Appointment is tables.Shared { name = "appointment" }
 

@@ -100,6 +100,26 @@ spec fn could_be_car(a: Tire, b: Tire, c: Tire, d: Tire) -> Bool {
     and can_share_axle(c, d)
 }
 
+// Whether these can be held together: a single tire, an axle, or a car with its front pair first.
+pub fn is_good_set(tires: [Tire]) -> Bool {
+  claim if tires.size == 1 { result }
+  claim if tires.size == 2 { result == can_share_axle(tires[0], tires[1]) }
+  claim if tires.size == 4 and tires.all_distinct(one => one.id) {
+    result == could_be_car(tires[0], tires[1], tires[2], tires[3])
+  }
+
+  claim if result {
+    (tires.size is 1 | 2 | 4) and every one in tires { one.size == tires[0].size }
+  }
+
+  match tires {
+    [_] => true
+    [a, b] => can_share_axle(a, b)
+    [a, b, c, d] => can_share_axle(a, b) and can_share_axle(c, d) and a.size == c.size
+    else => false
+  }
+}
+
 data Joined { cars: List<Car>, lone_axles: List<Axle> }
 
 fn join_by_size(axles: [Axle]) -> Joined {

@@ -70,6 +70,25 @@ pub Migrations is db.Schema {
         alter table tire validate constraint brand_and_rack_are_trimmed
         """,
     ),
+    // A hold that ends is deleted. But one that expires keeps its rows until one of its tires is
+    // next held, corrected or removed. The staff's holds have no partner.
+    // An older build would propose held tires, so it mustn't start.
+    db.step(
+      "create_hold",
+      """
+        create table hold (
+          id bigserial primary key,
+          partner_id bigint references partner on delete cascade,
+          note text,
+          expires_at timestamptz not null);
+        create index hold_by_partner on hold (partner_id, id);
+        create table held_tire (
+          tire_id bigint primary key references tire,
+          hold_id bigint not null references hold on delete cascade,
+          place integer not null check (place between 0 and 3),
+          unique (hold_id, place))
+        """,
+    ).block_rollback(),
   ]
 }
 

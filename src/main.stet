@@ -13,6 +13,7 @@ import server/session_sql
 import server/tables
 import ./access { Role }
 import ./database
+import ./holds
 import ./partners
 import ./proposals
 import ./search
@@ -20,10 +21,11 @@ import ./staff
 import ./stock
 
 // A statement gets its rows from one of these. Each takes the dealer or staff, apart from
-// `appointment` and `visible_tires`.
+// `appointment`, `held_tires` and `visible_tires`.
 claim never uses tables.Shared.rows except [
   access.all_tires,
   access.appointment,
+  access.held_tires,
   access.markable_tires,
   access.partners,
   access.unmarked_tires,
@@ -32,6 +34,13 @@ claim never uses tables.Shared.rows except [
 
 // The library's other way to a table's rows is only used to name its column of ids.
 claim never uses tables.Shared.whole except [access.Tires.column, access.Partners.column]
+
+// A statement gets holds from one of the last two.
+claim never uses tables.Unowned.whole except [
+  access.Holds.column,
+  access.expired_holds,
+  access.holds,
+]
 
 // So a partner's tires come from one of these two, which claim that each of them is marked.
 claim never uses access.visible_tires except [search.find_page, search.show_tire]
@@ -55,6 +64,7 @@ fn add_routes(edit router: http.Router<Text>) {
   stock.add_routes(edit router)
   search.add_routes(edit router)
   proposals.add_routes(edit router)
+  holds.add_routes(edit router)
   router.health("/healthz", () => true)
 }
 

@@ -165,17 +165,22 @@ test "a name in the query that the route doesn't take is refused by name" {
   })
 }
 
-// This finds routes that are added later, too. It leaves out those for a single tire.
+// This finds routes that are added later, too. It leaves out those for a single tire or hold.
 fn searches_and_proposals() -> List<Text> {
   served_routes().filter_map(((method, path)) => {
-    is_search = (path.starts_with("/tires") or path.starts_with("/proposals")) and not path.has(':')
+    is_search =
+      ["/tires", "/proposals", "/holds"].any(top => path.starts_with(top)) and not path.has(':')
     if method == "GET" and is_search { copy path } else { none }
   })
 }
 
 // README.md gives these.
 fn names_taken_by(path: Str) -> List<Text> {
-  if path == "/tires" { ["filter", "sort", "limit", "after"] } else { ["filter", "limit"] }
+  match path {
+    "/tires" => ["filter", "sort", "limit", "after"]
+    "/holds" => ["limit", "after"]
+    else => ["filter", "limit"]
+  }
 }
 
 // Each name that a route takes, near misses of those, and each field of a tire.
@@ -191,15 +196,16 @@ test "no search or proposal ignores any part of its query" {
   with_server(() => {
     dealer = logged_in("dealer")
     paths = searches_and_proposals()
-    expect paths.size >= 3
+    expect paths.size >= 4
     for path in paths {
+      sound = if path == "/holds" { "limit=1" } else { "filter=true" }
       for name in likely_names() {
         sent = name.percent_encode()
         queries: List<Text> = if names_taken_by(path).has(name) {
           // These are read, so a value that makes no sense is refused, and so is a second value.
           ["{sent}=(", "{sent}=(&{sent}=", "{sent}=&{sent}=(", "{sent}=1&{sent}=2"]
         } else {
-          ["{sent}=", "{sent}=1&filter=true", "filter=true&{sent}=1", "limit=0&{sent}=1"]
+          ["{sent}=", "{sent}=1&{sound}", "{sound}&{sent}=1", "limit=0&{sent}=1"]
         }
 
         for query in queries {

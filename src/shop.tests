@@ -101,6 +101,19 @@ fn ids_at(proposal: Reply, axle_path: Str) -> (Int, Int) {
   (proposal.int_at("{axle_path}.tires.0.id"), proposal.int_at("{axle_path}.tires.1.id"))
 }
 
+pub data NewHold { tires: List<Int>, note: Text? = none, seconds: Int? = none }
+pub NewHold is json.Json
+
+pub fn hold(client: TestClient, tires: [Int], note: Text? = none, seconds: Int? = none) -> Reply {
+  client.post("/holds", json.encode(NewHold { tires, note, seconds }))
+}
+
+pub fn address_of(placed: Reply) -> Text { "/holds/{placed.int_at("id")}" }
+
+pub fn tire_ids(placed: Reply) -> List<Int> {
+  List.filled_by(Size(placed.int_at("tires.size")), i => placed.int_at("tires.{i}.id"))
+}
+
 pub fn new_partner(dealer: TestClient, name: Str) -> Int {
   dealer.post("/partners", json.object().put("name", name).finish()).int_at("id")
 }

@@ -1,0 +1,154 @@
+import server/scenarios { TestClient, anonymous, day, kill, start, wait }
+import ./shop {
+  NewTire, address_of, found_ids, hire, hold, logged_in, mark, stock_tire, tire_ids, with_server,
+}
+
+with scenarios
+
+// The ticket's six tires. All but F are marked.
+const a = 1
+const b = 2
+const c = 3
+const d = 4
+const e = 5
+const f = 6
+
+data Cast { dealer: TestClient, clerk: TestClient }
+
+fn set_up() -> Cast {
+  dealer = logged_in("dealer")
+  treads: List<shop.Hundredths> = [7, 7, 6, 5.5, 3, 6.9]
+  for tread_mm in treads { _ = stock_tire(dealer, NewTire { tread_mm }) }
+  for id in a..=e { _ = mark(dealer, id) }
+  Cast { dealer, clerk: hire(dealer, "clerk") }
+}
+
+fn listed(client: TestClient) -> List<Int> { found_ids(client.get("/holds")) }
+
+// ## Placing and seeing
+
+test "a hold has its tires in the order given, lasts a day, and outlasts a restart" {
+  with_server(() => {
+    Cast { dealer, clerk, .. } = set_up()
+    placed = hold(clerk, [b, a], note: "Order 17")
+    expect placed.status() == 201 and placed.is_time_near("expires_at", day)
+    expect placed.body
+      == "\{\"id\":1,\"tires\":[{clerk.get("/tires/{b}").body},{clerk.get("/tires/{a}").body}],"
+        + "\"note\":\"Order 17\",\"partner\":null,\"expires_at\":{placed.json_at("expires_at")}}"
+    expect hold(clerk, [e]).json_at("note") == "null"
+
+    kill()
+    start([])
+    expect dealer.get(address_of(placed)).body == placed.body
+    expect dealer.get("/holds").json_at("items.0") == placed.body
+    expect anonymous().get("/holds").status() == 401
+  })
+}
+
+test "a bad body is refused before anything else" {
+  with_server(() => {
+    clerk = set_up().clerk
+    bad_ids: List<List<Int>> = [[], [c, c], [c, d, e], [a, b, c, a], [a, b, c, d, f], [99, 99]]
+    for ids in bad_ids { expect hold(clerk, ids).status() == 400 }
+    for seconds in [-1, 0, 604_801] { expect hold(clerk, [99], seconds: seconds).status() == 400 }
+    notes: List<Text> = ["Š".repeat(101), "a\0b"]
+    for note in notes { expect hold(clerk, [99], note: note).status() == 400 }
+    bodies: List<Text> = [
+      "\{}",
+      `{"tires":["1"]}`,
+      `{"tires":[1],"seconds":1.5}`,
+      `{"tires":[1],"seconds":null}`,
+      `{"tires":[1],"partner":"North"}`,
+    ]
+
+    for body in bodies { expect clerk.post("/holds", body).status() == 400 }
+    expect listed(clerk) == []
+
+    longest = hold(clerk, [a], note: "Š".repeat(100), seconds: 604_800)
+    expect longest.text_at("note") == "Š".repeat(100)
+      and longest.is_time_near("expires_at", day * 7)
+    expect hold(clerk, [b], note: "", seconds: 1).json_at("note") == `""`
+    expect clerk.post("/holds", `{"tires":[3],"note":null}`).status() == 201
+  })
+}
+
+test "a missing tire is refused, then a bad set, and then a held tire" {
+  with_server(() => {
+    clerk = set_up().clerk
+    first = hold(clerk, [a]).int_at("id")
+    for missing in [0, -1, 99, Int.max_value()] {
+      expect hold(clerk, [a, e, b, missing]).status() == 404
+    }
+
+    expect hold(clerk, [a, e]).status() == 422
+    refusal = hold(clerk, [b, a])
+    expect refusal.status() == 409 and refusal.text_at("code") == "tire_held"
+    expect refusal.text_at("error") == "Tire 1 is already held."
+    expect listed(clerk) == [first] and hold(clerk, [b]).status() == 201
+  })
+}
+
+test "a held car is two good axles of one size, in the pairs that were given" {
+  with_server(() => {
+    clerk = set_up().clerk
+    worn = stock_tire(clerk, NewTire { tread_mm: 3 })
+    newer = stock_tire(clerk, NewTire { date_code: "2425" })
+    narrow = [1, 2].map(_ => stock_tire(clerk, NewTire { size: "205/55R16" }))
+    bad_sets: List<List<Int>> = [
+      [a, newer],
+      [a, narrow[0]],
+      [a, b, d, e],
+      [d, e, a, b],
+      [a, e, b, worn],
+      [a, b, narrow[0], narrow[1]],
+    ]
+
+    for ids in bad_sets { expect hold(clerk, ids).status() == 422 }
+
+    // The more worn axle may be at the rear, though no proposal would put it there.
+    expect tire_ids(hold(clerk, [b, a, worn, e])) == [b, a, worn, e]
+  })
+}
+
+test "holds are listed oldest first, in pages" {
+  with_server(() => {
+    clerk = set_up().clerk
+    placed = [hold(clerk, [f], seconds: 900), hold(clerk, [d, c], seconds: 60), hold(clerk, [a, b])]
+    first = clerk.get("/holds?limit=2")
+    last = clerk.get("/holds?limit=2&after={first.text_at("next")}")
+    expect found_ids(first).size == 2 and found_ids(last).size == 1
+    expect [first.json_at("items.0"), first.json_at("items.1"), last.json_at("items.0")]
+      == placed.map(one => copy one.body)
+  })
+}
+
+// ## Ending
+
+test "a hold ends when it expires, and frees all of its tires" {
+  with_server(() => {
+    clerk = set_up().clerk
+    placed = hold(clerk, [c, d], seconds: 2)
+    wait(1.5s)  // Each request also takes some tens of milliseconds.
+    expect clerk.get(address_of(placed)).status() == 200 and hold(clerk, [d]).status() == 409
+
+    wait(500ms)
+    expect clerk.get(address_of(placed)).status() == 404 and listed(clerk) == []
+    later = [d, c].map(id => hold(clerk, [id]).int_at("id"))
+    expect listed(clerk) == later and not later.has(placed.int_at("id"))
+  })
+}
+
+test "a retry doesn't place a hold twice, or bring back one that has expired" {
+  with_server(() => {
+    clerk = set_up().clerk
+    keyed = clerk.with_header("idempotency-key", "k")
+    _ = simulate(only: [:lost_reply], () => hold(keyed, [c, d], seconds: 3_600))
+    placed = hold(keyed, [c, d], seconds: 3_600)
+    expect placed.status() == 201 and listed(clerk) == [placed.int_at("id")]
+    expect hold(keyed, [a, b]).text_at("code") == "key_reused"
+
+    wait(1h)
+    expect hold(keyed, [c, d], seconds: 3_600).text_at("code") == "already_done"
+    expect listed(clerk) == []
+  })
+}
