@@ -10,6 +10,7 @@ import server/members_sql
 import server/row_ids
 import server/tables
 import server/verbs
+import ./tire { Tire }
 
 // ## Callers
 
@@ -82,9 +83,22 @@ pub fn unmarked_tires<C>(_: Staff<C>) -> sql.Writable<Tires, sql.Everyone> {
 pub fn markable_tires(_: Dealer) -> sql.Writable<Tires, sql.Everyone> { Tires.rows() }
 
 // The only way to read tires without being staff. search.stet checks the rows that it gives.
-pub fn visible_tires(searcher: Searcher) -> sql.Rows<Tires> {
-  if searcher.staff is not none { return Tires.rows().read_only() }
-  Tires.rows().where("for_partners").read_only()
+pub fn visible_tires(searcher: Searcher) -> sql.Rows<TireRow> {
+  if searcher.staff is not none { return with_held(Tires.rows()) }
+  with_held(Tires.rows().where("for_partners"))
+}
+
+// A whole tire, and the columns that a search compares by.
+pub data TireRow is sql.Row { tire: Tire, brand_key: Text, date_key: Int }
+
+// `held` isn't stored, since a hold expires with nobody doing anything.
+pub fn with_held(tires: sql.Writable<Tires, sql.Everyone>) -> sql.Rows<TireRow> {
+  """
+    select tire.*, exists (
+      select 1 from {HeldTires.rows()} held join {Holds.whole().shared()} live on live.id = held.hold_id
+      where held.tire_id = tire.id) as held
+    from {tires}
+    """
 }
 
 pub type Partners {}

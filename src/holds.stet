@@ -117,7 +117,8 @@ fn with_tires(staff: Staff<Text>, edit tx: Tx, found: [HoldRow]) -> List<Hold> {
 
 // The tires with these ids, in the same order. It fails with 404 if one is missing.
 fn find_tires(staff: Staff<Text>, edit tx: Tx, ids: [Int]) -> List<Tire> {
-  found = tx.all<Tire>("select * from {access.all_tires(staff)} where id = any({ids})")
+  found =
+    tx.all<Tire>("select * from {access.with_held(access.all_tires(staff))} where id = any({ids})")
   by_id = Map.of(found, one => (one.id.value, one))
   ids.map(id => copy (by_id.get(id) else fail error.not_found()))
 }

@@ -1,6 +1,7 @@
 import server/scenarios { TestClient, anonymous, day, kill, start, wait }
 import ./shop {
-  NewTire, address_of, found_ids, hire, hold, logged_in, mark, stock_tire, tire_ids, with_server,
+  NewTire, address_of, found_ids, hire, hold, logged_in, mark, stock_tire, axle_ids, car_ids,
+  propose, search, tire_ids, with_server,
 }
 
 with scenarios
@@ -24,6 +25,7 @@ fn set_up() -> Cast {
 }
 
 fn listed(client: TestClient) -> List<Int> { found_ids(client.get("/holds")) }
+fn held_ids(client: TestClient) -> List<Int> { found_ids(search(client, "held")) }
 
 // ## Placing and seeing
 
@@ -119,6 +121,45 @@ test "holds are listed oldest first, in pages" {
     expect found_ids(first).size == 2 and found_ids(last).size == 1
     expect [first.json_at("items.0"), first.json_at("items.1"), last.json_at("items.0")]
       == placed.map(one => copy one.body)
+  })
+}
+
+// ## Held tires
+
+test "a held tire is still found, but isn't proposed until its hold ends" {
+  with_server(() => {
+    Cast { dealer, clerk, .. } = set_up()
+    before = ["axles", "cars"].map(kind => copy propose(clerk, kind).body)
+    _ = hold(clerk, [b, a], seconds: 60)
+    expect held_ids(clerk) == [a, b] and found_ids(search(clerk, "not held")) == [c, d, e, f]
+    expect found_ids(search(clerk, "", sort: "held")) == [c, d, e, f, a, b]
+    expect clerk.get("/tires/{a}").json_at("held") == "true"
+    expect mark(dealer, a).json_at("held") == "true"
+    expect axle_ids(propose(clerk, "axles")) == [(c, d)]
+    expect axle_ids(propose(clerk, "axles", "held")) == [] and car_ids(propose(clerk, "cars")) == []
+
+    wait(1m)
+    expect held_ids(clerk) == []
+    expect ["axles", "cars"].map(kind => copy propose(clerk, kind).body) == before
+  })
+}
+
+fn identical_stock(count: Int) -> Sql {
+  """
+    insert into tire (size, brand, tread_mm, load_index, date_code, rack)
+    select '225/45R17', 'Nokian', 6.5, 94, '2324', 'A1' from generate_series(1, {count})
+    """
+}
+
+test "tires that were saved earlier are free, and held ones don't count toward the 10,000" {
+  set_time_limit(5m)
+  shop.with_old_data([identical_stock(10_001)], () => {
+    dealer = logged_in("dealer")
+    expect held_ids(dealer) == []
+    expect dealer.get("/proposals/axles?limit=1").status() == 422
+    _ = hold(dealer, [1])
+    expect axle_ids(dealer.get("/proposals/axles?limit=1")) == [(2, 3)]
+    expect car_ids(dealer.get("/proposals/cars?limit=1")) == [((4, 5), (2, 3))]
   })
 }
 

@@ -21,7 +21,7 @@ import ./staff
 import ./stock
 
 // A statement gets its rows from one of these. Each takes the dealer or staff, apart from
-// `appointment`, `held_tires` and `visible_tires`.
+// `appointment`, `held_tires`, `visible_tires` and `with_held`, which only adds a column.
 claim never uses tables.Shared.rows except [
   access.all_tires,
   access.appointment,
@@ -30,16 +30,18 @@ claim never uses tables.Shared.rows except [
   access.partners,
   access.unmarked_tires,
   access.visible_tires,
+  access.with_held,
 ]
 
 // The library's other way to a table's rows is only used to name its column of ids.
 claim never uses tables.Shared.whole except [access.Tires.column, access.Partners.column]
 
-// A statement gets holds from one of the last two.
+// A statement gets holds from `expired_holds` or `holds`.
 claim never uses tables.Unowned.whole except [
   access.Holds.column,
   access.expired_holds,
   access.holds,
+  access.with_held,
 ]
 
 // So a partner's tires come from one of these two, which claim that each of them is marked.

@@ -36,9 +36,17 @@ fn enter(dealer: TestClient, one: Tire) {
 
   expect stock_tire(dealer, new) == one.id.value
   if one.for_partners { expect mark(dealer, one.id.value).status() == 200 }
+  if one.held { expect shop.hold(dealer, [one.id.value]).status() == 201 }
 }
 
-data Described { drawn: Drawn, brand: Pick, load_index: Pick, rack: Pick, is_marked: Bool }
+data Described {
+  drawn: Drawn,
+  brand: Pick,
+  load_index: Pick,
+  rack: Pick,
+  is_marked: Bool,
+  holding: Pick,  // Only the last is held, so that enough tires are left to pair.
+}
 
 fn described_stock(described: [Described]) -> List<Tire> {
   var stock = stock_of(described.map(one => one.drawn))
@@ -47,6 +55,7 @@ fn described_stock(described: [Described]) -> List<Tire> {
     stock[i].load_index = plain_filters.load_indexes[one.load_index]
     stock[i].rack = plain_filters.racks[one.rack]
     stock[i].for_partners = one.is_marked
+    stock[i].held = one.holding == 5
   }
 
   stock
@@ -70,12 +79,13 @@ fn expect_answers(client: TestClient, filter: Str, allowed: [Tire]) {
   found = json.decode<db.Page<Tire>>(shop.search(client, filter).body)
   expect (filter, found.items) == (filter, allowed)
 
+  free = allowed.filter(one => not one.held)
   axles = json.decode<AxleProposal>(propose(client, "axles", filter).body).sets
-  left = left_after(axles, allowed)
+  left = left_after(axles, free)
   expect not left.any(a => left.any(b => is_match(a, b)))
 
   cars = json.decode<CarProposal>(propose(client, "cars", filter).body).sets
-  spare = left_after(cars.flat_map(car => [car.front, car.rear]), allowed)
+  spare = left_after(cars.flat_map(car => [car.front, car.rear]), free)
   expect samples.closest_gap_on_a_car(spare) is none
 }
 
@@ -107,12 +117,20 @@ test "sets are made of just the tires that pass the filter and that the caller m
 test "each comparison of each field means the same in a search and in a proposal" {
   set_time_limit(5m)
 
-  // There are four of each kind, so a tire that wrongly passes or fails shows in the sets.
+  // There are four of each kind, so a tire that wrongly passes or fails shows in the sets. A fifth
+  // is held.
   tenths: [samples.SampleTenths; 6] = [0, 29, 30, 45, 46, 60]
-  stock = described_stock(List.filled_by(24, i => {
+  stock = described_stock(List.filled_by(30, i => {
     kind = i % 6
     drawn = Drawn { tenths: tenths[kind], date: kind, is_narrow: kind % 3 == 0 }
-    Described { drawn, brand: kind, load_index: kind, rack: kind, is_marked: i >= 8 }
+    Described {
+      drawn,
+      brand: kind,
+      load_index: kind,
+      rack: kind,
+      is_marked: i >= 8,
+      holding: if i >= 24 { 5 } else { 0 },
+    }
   }))
 
   conditions = each(Field.all).conditions()
@@ -131,6 +149,7 @@ fn look_alike_stock() -> List<Tire> {
     (one.brand, one.rack) = (copy labels[i % 6], copy labels[i / 6])
     one.load_index = i % 4
     one.for_partners = i % 5 > 0
+    one.held = i % 11 == 10
     one
   })
 }

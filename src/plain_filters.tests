@@ -2,7 +2,7 @@
 // the server's own code for filters.
 import ./tire { Tire }
 
-pub type Field = id | size | brand | tread_mm | load_index | date_code | rack | for_partners
+pub type Field = id | size | brand | tread_mm | load_index | date_code | rack | for_partners | held
 
 // These differ in case and in length, and have characters that are special in SQL or in a filter.
 pub const brands: [Str; 6] = ["Nokian", "NOKIAN", "Michelin", "michelin X", "Škoda", `O'K "100%"`]
@@ -19,7 +19,7 @@ fn Field.values(self) -> [Str; 6] {
     :load_index => ["0", "10", "91", "91.5", "94", "279"]
     :date_code => ["0121", "5320", "5221", "0122", "0100", "5399"]
     :rack => racks
-    :for_partners => ["true", "false", "true", "false", "true", "false"]
+    :for_partners | :held => ["true", "false", "true", "false", "true", "false"]
   }
 }
 
@@ -41,6 +41,7 @@ fn Field.of(self, one: Tire) -> Text {
     :date_code => "{one.date_code}"
     :rack => copy one.rack
     :for_partners => "{one.for_partners}"
+    :held => "{one.held}"
   }
 }
 
@@ -51,7 +52,7 @@ fn Field.key(self, value: Str) -> (F64, Text) {
     :size => (0, value.replace(" ", "").upper_ascii())
     :brand => (0, value.lower_ascii())
     :date_code => (0, value[2..] + value[..2])
-    :rack | :for_partners => (0, copy value)
+    :rack | :for_partners | :held => (0, copy value)
   }
 }
 
@@ -100,6 +101,7 @@ pub type Condition =
   | not_among(Field, Pick, Pick)
   | has_text(TextField, TextTest, Pick)
   | is_marked
+  | is_held
 
 pub fn Condition.text(self) -> Text {
   match self {
@@ -109,6 +111,7 @@ pub fn Condition.text(self) -> Text {
     :not_among(field, i, j) => "{field.name} not in {field.listed(i, j)}"
     :has_text(searched, how, i) => "{searched.name} {how.name} {quoted(searched.patterns[i])}"
     :is_marked => "for_partners"
+    :is_held => "held"
   }
 }
 
@@ -128,13 +131,14 @@ pub fn Condition.passes(self, one: Tire) -> Bool {
       how.holds(text.lower_ascii(), pattern.lower_ascii())
     }
     :is_marked => one.for_partners
+    :is_held => one.held
   }
 }
 
 // Each way of testing the field, with each of its values.
 pub fn Field.conditions(self) -> List<Condition> {
   var all = List<Condition>()
-  for i in 0..(if self == :for_partners { 2 } else { 6 }) {
+  for i in 0..(if @is_bool() { 2 } else { 6 }) {
     for how in Comparison.all {
       all.append([:field_first(self, how, i), :value_first(self, how, i)])
     }
@@ -172,12 +176,14 @@ pub fn FieldPair.text(self) -> Text {
 }
 
 fn Field.is_number(self) -> Bool { self is :id | :tread_mm | :load_index }
+fn Field.is_bool(self) -> Bool { self is :for_partners | :held }
 fn Field.is_text(self) -> Bool { self is :size | :brand | :rack }
 
 pub fn FieldPair.is_allowed(self) -> Bool {
   match self {
     :ordered(left, _, right) => (left == right and left != :date_code)
       or (left.is_number() and right.is_number())
+      or (left.is_bool() and right.is_bool())
       or (left.is_text() and right.is_text() and (left == :rack or right == :rack))
     :as_text(left, _, right) => left.is_text() and right.is_text()
   }

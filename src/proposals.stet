@@ -1,4 +1,5 @@
-// The routes that propose sets. A proposal reserves nothing.
+// The routes that propose sets. A proposal reserves nothing, and leaves out the tires that are
+// held.
 import error
 import server/db
 import server/http { Request }
@@ -67,9 +68,10 @@ fn propose_cars(
   proposal
 }
 
-// No id is there twice, and a partner is only offered marked tires.
+// No id is there twice, no tire is held, and a partner is only offered marked tires.
 spec fn may_offer(searcher: Searcher, tires: [Tire]) -> Bool {
   tires.all_distinct(one => one.id)
+    and (every one in tires { not one.held })
     and if searcher.staff is none {
       every one in tires { one.for_partners }
     }
@@ -80,11 +82,15 @@ fn candidates(searcher: Searcher, filter: Str) -> List<Tire> {
   // The caller's own search is all that it reads, so nothing else can count toward the 422.
   claim never uses db.Db except [search.find_page]
   claim search.find_page.calls.size == 1
-  claim before search.find_page(by, asked, _, wanted) {
-    identical(by, searcher) and asked == filter and wanted.after is none and wanted.limit == 10_000
+  claim before search.find_page(by, asked, _, wanted, among) {
+    identical(by, searcher)
+      and asked == filter
+      and wanted.after is none
+      and wanted.limit == 10_000
+      and among == :free
   }
 
-  claim every search.find_page(_, _, _, _) returned page {
+  claim every search.find_page(_, _, _, _, _) returned page {
     if page.next is none and page.items.all_distinct(one => one.id) {
       succeeds and result == page.items
     } else {
@@ -95,7 +101,8 @@ fn candidates(searcher: Searcher, filter: Str) -> List<Tire> {
   claim if succeeds { may_offer(searcher, result) }
 
   best_first = "-tread_mm,-date_code,id"
-  page = search.find_page(searcher, filter, best_first, db.PageRequest { limit: max_candidates })
+  page =
+    search.find_page(searcher, filter, best_first, db.PageRequest { limit: max_candidates }, :free)
   if page.next is not none {
     fail error.new(
       422,

@@ -13,6 +13,7 @@ pub fn sample(id: Int, tread_mm: Tread, date_code: Str = "2324", size: Str = "22
     date_code: DateCode.read(date_code) else panic("that isn't a date code"),
     rack: "A1",
     for_partners: false,
+    held: false,
   }
 }
 

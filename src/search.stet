@@ -6,7 +6,7 @@ import server/db_query
 import server/http
 import server/owned
 import server/verbs { Verbs }
-import ./access { Searcher, Tires }
+import ./access { Searcher, TireRow }
 import ./query
 import ./tire { DateCode, Tire }
 
@@ -32,7 +32,7 @@ fn list_tires(
     every one in result.items { one.for_partners }
   }
 
-  find_page(searcher, search.filter, search.sort, paging.page())
+  find_page(searcher, search.filter, search.sort, paging.page(), :held_or_not)
 }
 
 fn show_tire(searcher: Searcher, edit tx: Tx, id: Int) -> Tire {
@@ -43,14 +43,30 @@ fn show_tire(searcher: Searcher, edit tx: Tx, id: Int) -> Tire {
   found
 }
 
+pub type Among = held_or_not | free
+
 // A page of the tires that the caller may see and that pass the filter.
-pub fn find_page(searcher: Searcher, filter: Str, sort: Str, wanted: PageRequest) -> Page<Tire> {
+pub fn find_page(
+  searcher: Searcher,
+  filter: Str,
+  sort: Str,
+  wanted: PageRequest,
+  among: Among,
+) -> Page<Tire> {
   claim if succeeds and searcher.staff is none {
     every one in result.items { one.for_partners }
   }
 
-  page = matching(searcher, filter, sort).page<Tire>(wanted)
+  claim if succeeds and among == :free {
+    every one in result.items { not one.held }
+  }
+
+  page = matching(searcher, filter, sort, among).page<Tire>(wanted)
   for one in page.items { confirm_visible(searcher, one) }
+  if among == :free and page.items.any(one => one.held) {
+    fail error.other("a search for free tires found a held one")
+  }
+
   page
 }
 
@@ -65,26 +81,32 @@ fn confirm_visible(searcher: Searcher, one: Tire) {
 }
 
 // A blank filter passes every tire.
-fn matching(searcher: Searcher, filter: Str, sort: Str) -> db_query.Query {
+fn matching(searcher: Searcher, filter: Str, sort: Str, among: Among) -> db_query.Query {
   wanted = if filter.is_blank() { filters.everything() } else { filters.parse(filter) }
   refuse_unsound(wanted)
+  rule = match among {
+    :held_or_not => filters.everything()
+    :free => filters.compare("held", :equal, :bool(false))
+  }
+
   db_query.build("tires", wanted, filters.parse_sort(sort), _ => {
-    db_query.table(access.visible_tires(searcher), fields(), rule: filters.everything())
+    db_query.table(access.visible_tires(searcher), fields(), rule: rule)
   })
 }
 
-fn fields() -> List<db_query.FieldOf<Tires>> {
+fn fields() -> List<db_query.FieldOf<TireRow>> {
   [
     db_query.column("id", :int),
-    db_query.column<Tires>("size", :text).compared_by(db_query.column("size", :text), size_key),
-    db_query.column<Tires>("brand", :text)
+    db_query.column<TireRow>("size", :text).compared_by(db_query.column("size", :text), size_key),
+    db_query.column<TireRow>("brand", :text)
       .compared_by(db_query.column("brand_key", :text), brand_key),
     db_query.column("tread_mm", :decimal),
     db_query.column("load_index", :int),
-    db_query.column<Tires>("date_code", :text)
+    db_query.column<TireRow>("date_code", :text)
       .compared_by(db_query.column("date_key", :int), date_key),
     db_query.column("rack", :text),
     db_query.column("for_partners", :bool),
+    db_query.column("held", :bool),
   ]
 }
 

@@ -51,7 +51,7 @@ fn add_tire(staff: Staff<Text>, edit tx: Tx, new: Details) -> Created<Tire> {
   Created(row.required(tx.execute_one<Tire>("""
     insert into {access.unmarked_tires(staff)} (size, brand, tread_mm, load_index, date_code, rack)
     values ({new.size}, {new.brand}, {new.tread_mm}, {new.load_index}, {new.date_code}, {new.rack})
-    returning *
+    returning *, false as held
     """)))
 }
 
@@ -62,7 +62,7 @@ fn correct_tire(staff: Staff<Text>, edit tx: Tx, id: Int, patch: http.Patch<Deta
   if details.size != before.details.size { refuse_rimless(details.size) }
   refuse_future(edit tx, details.date_code)
   tx.save(tires, before, Editable { id, details })
-  row.required(tx.find<Tire>(tires, id))
+  row.required(tx.find<Tire>(access.with_held(tires), id))
 }
 
 // If two people sell one tire, the second gets 404.
@@ -73,8 +73,7 @@ fn remove_tire(staff: Staff<Text>, edit tx: Tx, id: Int) {
 data Mark is Json { for_partners: Bool }
 
 fn mark_tire(dealer: Dealer, edit tx: Tx, id: Int, mark: Mark) -> Tire {
-  error.found(tx.execute_one<Tire>("""
-    update {access.markable_tires(dealer)} set for_partners = {mark.for_partners} where id = {id}
-    returning *
-    """))
+  tires = access.markable_tires(dealer)
+  tx.execute("update {tires} set for_partners = {mark.for_partners} where id = {id}")
+  error.found(tx.find<Tire>(access.with_held(tires), id))
 }

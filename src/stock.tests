@@ -15,7 +15,7 @@ test "a tire is added, corrected and removed" {
     expect added.status() == 201
     expect added.body
       == `{"id":1,"size":"225/45R17","brand":"Nokian","tread_mm":6.5,`
-        + `"load_index":94,"date_code":"0324","rack":"A1","for_partners":false}`
+        + `"load_index":94,"date_code":"0324","rack":"A1","for_partners":false,"held":false}`
 
     kill()
     start([])
@@ -51,7 +51,13 @@ test "a tire that can't exist is refused" {
     for new in impossible { expect post_tire(dealer, new).status() == 400 }
 
     id = stock_tire(dealer, NewTire { date_code: "1027" })
-    for patch in [`{"date_code":"0128"}`, `{"tread_mm":-1}`, `{"brand":null}`, `{"id":9}`] {
+    for patch in [
+      `{"date_code":"0128"}`,
+      `{"tread_mm":-1}`,
+      `{"brand":null}`,
+      `{"id":9}`,
+      `{"held":true}`,
+    ] {
       expect dealer.patch("/tires/{id}", patch).status() == 400
     }
 

@@ -15,6 +15,7 @@ pub data Tire is Json, Row {
   date_code: DateCode,
   rack: Label,
   for_partners: Bool,
+  held: Bool,
 }
 
 pub type Label = Text
