@@ -2,6 +2,7 @@
 import sql
 import server/api_keys_sql
 import server/db
+import server/db_rules
 import server/idempotency_sql
 import server/members_sql
 import server/session_sql
@@ -89,6 +90,17 @@ pub Migrations is db.Schema {
           unique (hold_id, place))
         """,
     ).block_rollback(),
+    // The key above keeps a held tire from being removed. Both also bind an older copy that's still
+    // serving.
+    db_rules.on_update(
+      "held_tire_stays_as_promised",
+      "tire",
+      """
+        (new.size, new.brand, new.tread_mm, new.load_index, new.date_code)
+          = (old.size, old.brand, old.tread_mm, old.load_index, old.date_code)
+        or not exists (select 1 from held_tire where tire_id = new.id)
+        """,
+    ),
   ]
 }
 

@@ -64,7 +64,7 @@ fn place_hold(staff: Staff<Text>, edit tx: Tx, new: NewHold) -> Created<Hold> {
 
 // Fails with 409 if one of the tires is held. It deletes their expired holds, so that even a
 // request that began a moment earlier can't take one for live once its tires have changed.
-fn make_sure_free(edit tx: Tx, tire_ids: [Int]) {
+pub fn make_sure_free(edit tx: Tx, tire_ids: [Int]) {
   tx.execute("""
     delete from {access.expired_holds()}
     where id in (select held.hold_id from {access.held_tires()} held where held.tire_id = any({tire_ids}))

@@ -1,4 +1,5 @@
-import server/scenarios { TestClient, anonymous, day, kill, start, wait }
+import server/scenarios { TestClient, anonymous, day, kill, move_clock, start, wait }
+import server/test_db
 import ./shop {
   NewTire, address_of, found_ids, hire, hold, logged_in, mark, stock_tire, axle_ids, car_ids,
   propose, search, tire_ids, with_server,
@@ -141,6 +142,73 @@ test "a held tire is still found, but isn't proposed until its hold ends" {
     wait(1m)
     expect held_ids(clerk) == []
     expect ["axles", "cars"].map(kind => copy propose(clerk, kind).body) == before
+  })
+}
+
+// One for each field but the rack.
+const corrections: List<Text> = [
+  `{"size":"205/55R16"}`,
+  `{"brand":"NOKIAN"}`,
+  `{"tread_mm":6.8,"rack":"C3"}`,
+  `{"load_index":91}`,
+  `{"date_code":"2424"}`,
+]
+
+test "a held tire can move to another rack, but can't be changed or removed" {
+  with_server(() => {
+    clerk = set_up().clerk
+    placed = hold(clerk, [b, a])
+    expect clerk.delete("/tires/{a}").text_at("code") == "tire_held"
+    for patch in corrections {
+      refusal = clerk.patch("/tires/{a}", patch)
+      expect refusal.status() == 409 and refusal.text_at("code") == "tire_held"
+    }
+
+    expect clerk.patch("/tires/{a}", `{"size":"225/45"}`).status() == 400
+    expect clerk.get(address_of(placed)).body == placed.body
+
+    same = NewTire { size: "225/45 r17", brand: " Nokian", tread_mm: 7, rack: "B2" }
+    moved = clerk.patch("/tires/{a}", json.encode(same))
+    expect moved.body == placed.json_at("tires.1").replace("A1", "B2")
+    expect clerk.get(address_of(placed)).json_at("tires.1") == moved.body
+  })
+}
+
+test "once its hold expires a tire can be changed or removed, and the hold is then gone for good" {
+  with_server(() => {
+    clerk = set_up().clerk
+    for ids in [[a, b], [c, d]] { _ = hold(clerk, ids, seconds: 60) }
+    wait(1m)
+    expect clerk.patch("/tires/{a}", `{"tread_mm":1}`).json_at("held") == "false"
+    expect clerk.delete("/tires/{d}").status() == 204
+
+    move_clock(0s - 1m)
+    expect listed(clerk) == [] and held_ids(clerk) == []
+  })
+}
+
+test "the database keeps a held tire as it was promised, as from an older copy of the server" {
+  with_server(() => {
+    clerk = set_up().clerk
+    placed = hold(clerk, [a, b])
+    careless: List<sql.Statement> = [
+      "update tire set size = '205/55R16'",
+      "update tire set brand = 'Pirelli'",
+      "update tire set tread_mm = 1",
+      "update tire set load_index = 91",
+      "update tire set date_code = '2424'",
+    ]
+
+    with db.Pool = db.new_pool(), db.Db = test_db.of_scene() {
+      // That's the code for a broken rule.
+      for statement in careless {
+        expect db.execute(statement) fails error.Error { code: "23R01", .. }
+      }
+
+      expect db.execute("delete from tire") fails error.Error { cause: :foreign_key(_), .. }
+    }
+
+    expect clerk.get(address_of(placed)).body == placed.body
   })
 }
 

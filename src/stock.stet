@@ -9,6 +9,7 @@ import server/http { Created, Staff }
 import server/row
 import server/verbs { Verbs }
 import ./access { Dealer }
+import ./holds
 import ./tire { DateCode, LoadIndex, Tire, TireSize, Tread, TrimmedLabel }
 
 pub fn add_routes(edit router: http.Router<Text>) {
@@ -61,12 +62,15 @@ fn correct_tire(staff: Staff<Text>, edit tx: Tx, id: Int, patch: http.Patch<Deta
   details = patch.applied_to(before.details)
   if details.size != before.details.size { refuse_rimless(details.size) }
   refuse_future(edit tx, details.date_code)
+  is_only_moved = details == Details { ..before.details, rack: details.rack }
+  if not is_only_moved { holds.make_sure_free(edit tx, [id]) }
   tx.save(tires, before, Editable { id, details })
   row.required(tx.find<Tire>(access.with_held(tires), id))
 }
 
 // If two people sell one tire, the second gets 404.
 fn remove_tire(staff: Staff<Text>, edit tx: Tx, id: Int) {
+  holds.make_sure_free(edit tx, [id])
   tx.must_change("delete from {access.all_tires(staff)} where id = {id}")
 }
 
