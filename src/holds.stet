@@ -17,6 +17,8 @@ pub fn add_routes(edit router: http.Router<Text>) {
   router.change("POST /holds", place_hold)
   router.query("GET /holds", list_holds)
   router.query("GET /holds/:id", show_hold)
+  router.change("DELETE /holds/:id", release_hold)
+  router.change("POST /holds/:id/sell", sell_hold)
 }
 
 data Hold { id: Id<Holds>, tires: List<Tire>, note: Text?, partner: Text?, expires_at: Moment }
@@ -121,4 +123,20 @@ fn find_tires(staff: Staff<Text>, edit tx: Tx, ids: [Int]) -> List<Tire> {
     tx.all<Tire>("select * from {access.with_held(access.all_tires(staff))} where id = any({ids})")
   by_id = Map.of(found, one => (one.id.value, one))
   ids.map(id => copy (by_id.get(id) else fail error.not_found()))
+}
+
+// ## Ending one
+
+fn release_hold(staff: Staff<Text>, edit tx: Tx, id: Int) {
+  tx.must_change("delete from {access.holds(staff)} where id = {id}")
+}
+
+// The reply is the hold as it was just before the sale.
+fn sell_hold(staff: Staff<Text>, edit tx: Tx, id: Int) -> Hold {
+  sold = show_hold(staff, edit tx, id)
+  release_hold(staff, edit tx, id)
+  tx.execute(
+    "delete from {access.all_tires(staff)} where id = any({sold.tires.map(one => one.id)})"
+  )
+  sold
 }

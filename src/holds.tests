@@ -1,8 +1,8 @@
-import server/scenarios { TestClient, anonymous, day, kill, move_clock, start, wait }
+import server/scenarios { Reply, TestClient, anonymous, day, kill, move_clock, start, wait }
 import server/test_db
 import ./shop {
   NewTire, address_of, found_ids, hire, hold, logged_in, mark, stock_tire, axle_ids, car_ids,
-  propose, search, tire_ids, with_server,
+  propose, search, sell, tire_ids, with_server,
 }
 
 with scenarios
@@ -233,6 +233,57 @@ test "tires that were saved earlier are free, and held ones don't count toward t
 
 // ## Ending
 
+fn expect_ended(clerk: TestClient, placed: Reply) {
+  expect clerk.get(address_of(placed)).status() == 404
+    and not listed(clerk).has(placed.int_at("id"))
+  expect clerk.delete(address_of(placed)).status() == 404 and sell(clerk, placed).status() == 404
+}
+
+test "a release frees just that hold's tires" {
+  with_server(() => {
+    clerk = set_up().clerk
+    (placed, other) = (hold(clerk, [c, f]), hold(clerk, [a]))
+    expect clerk.delete(address_of(placed)).status() == 204
+    expect_ended(clerk, placed)
+    expect held_ids(clerk) == [a] and listed(clerk) == [other.int_at("id")]
+    expect hold(clerk, [f, c]).status() == 201
+  })
+}
+
+test "a sale removes just that hold's tires, and says which racks they're in" {
+  with_server(() => {
+    clerk = set_up().clerk
+    (placed, other) = (hold(clerk, [b, a, d, c]), hold(clerk, [e]))
+    _ = clerk.patch("/tires/{a}", `{"rack":"B2"}`)
+    before = clerk.get(address_of(placed))
+    sold = sell(clerk, placed)
+    expect sold.status() == 200 and sold.body == before.body
+    expect sold.text_at("tires.0.rack") == "A1" and sold.text_at("tires.1.rack") == "B2"
+    expect_ended(clerk, placed)
+    expect found_ids(search(clerk, "")) == [e, f] and listed(clerk) == [other.int_at("id")]
+  })
+}
+
+test "a sale is whole even if the server is killed, and a retry finishes it" {
+  with_server(() => {
+    clerk = set_up().clerk
+    placed = hold(clerk, [a, b, c, d])
+    _ = simulate(only: [:process_crash, :lost_reply], () => sell(clerk, placed))
+    start([])
+    outcome = (found_ids(search(clerk, "")), held_ids(clerk), sell(clerk, placed).status())
+    expect outcome == ([e, f], [], 404) or outcome == ([a, b, c, d, e, f], [a, b, c, d], 200)
+  })
+}
+
+test "a repeated sale is told that it's done, and isn't shown the tires again" {
+  with_server(() => {
+    clerk = set_up().clerk
+    (placed, keyed) = (hold(clerk, [a, b]), clerk.with_header("idempotency-key", "k"))
+    expect sell(keyed, placed).status() == 200
+    expect sell(keyed, placed).text_at("code") == "already_done"
+  })
+}
+
 test "a hold ends when it expires, and frees all of its tires" {
   with_server(() => {
     clerk = set_up().clerk
@@ -241,13 +292,13 @@ test "a hold ends when it expires, and frees all of its tires" {
     expect clerk.get(address_of(placed)).status() == 200 and hold(clerk, [d]).status() == 409
 
     wait(500ms)
-    expect clerk.get(address_of(placed)).status() == 404 and listed(clerk) == []
+    expect_ended(clerk, placed)
     later = [d, c].map(id => hold(clerk, [id]).int_at("id"))
     expect listed(clerk) == later and not later.has(placed.int_at("id"))
   })
 }
 
-test "a retry doesn't place a hold twice, or bring back one that has expired" {
+test "a retry doesn't place a hold twice, or bring back one that has ended" {
   with_server(() => {
     clerk = set_up().clerk
     keyed = clerk.with_header("idempotency-key", "k")
@@ -256,7 +307,7 @@ test "a retry doesn't place a hold twice, or bring back one that has expired" {
     expect placed.status() == 201 and listed(clerk) == [placed.int_at("id")]
     expect hold(keyed, [a, b]).text_at("code") == "key_reused"
 
-    wait(1h)
+    if each(true, false) { wait(1h) } else { _ = clerk.delete(address_of(placed)) }
     expect hold(keyed, [c, d], seconds: 3_600).text_at("code") == "already_done"
     expect listed(clerk) == []
   })

@@ -110,6 +110,10 @@ pub fn hold(client: TestClient, tires: [Int], note: Text? = none, seconds: Int? 
 
 pub fn address_of(placed: Reply) -> Text { "/holds/{placed.int_at("id")}" }
 
+pub fn sell(client: TestClient, placed: Reply) -> Reply {
+  client.post("{address_of(placed)}/sell", "")
+}
+
 pub fn tire_ids(placed: Reply) -> List<Int> {
   List.filled_by(Size(placed.int_at("tires.size")), i => placed.int_at("tires.{i}.id"))
 }
