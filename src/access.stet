@@ -5,9 +5,10 @@ import json { Json }
 import sql
 import server/api_keys_sql
 import server/auth
+import server/db { Tx }
 import server/http { MaybeStaff, Staff }
 import server/members_sql
-import server/row_ids
+import server/row_ids { Id }
 import server/tables
 import server/verbs
 import ./tire { Tire }
@@ -46,6 +47,38 @@ pub Dealer is verbs.Caller<Text> {
 // Staff or a partner. A partner's key is never staff.
 pub type Searcher = MaybeStaff<Text>
 
+// To the key library each shop is a device.
+pub fn device_id(shop: Int) -> Text { "partner-{shop}" }
+
+fn shop_of(device: Str) -> Int {
+  device.trim_prefix("partner-").to_int() else fail error.other("a key belongs to no shop")
+}
+
+// Whoever may have holds: staff, or the shop whose key this is.
+pub check Holder { pub readonly staff: Staff<Text>?, pub readonly shop: Int? }
+
+// For a route that reads. The library can't look up a key inside a snapshot, so call this first.
+pub fn Holder.reading(searcher: Searcher) -> Holder {
+  claim if succeeds { result.stands_for(searcher) }
+
+  if searcher.staff is some(staff) { return Holder.of_staff(staff) }
+  Holder { staff: none, shop: shop_of(api_keys_sql.device_of(searcher.caller)) }
+}
+
+pub fn Holder.writing(searcher: Searcher, edit tx: Tx) -> Holder {
+  claim if succeeds { result.stands_for(searcher) }
+
+  if searcher.staff is some(staff) { return Holder.of_staff(staff) }
+  Holder { staff: none, shop: shop_of(api_keys_sql.lock_device(edit tx, searcher.caller)) }
+}
+
+// Only staff have no shop, and so get everyone's holds.
+pub spec fn Holder.stands_for(self, searcher: Searcher) -> Bool {
+  (@staff is none) == (searcher.staff is none) and (@shop is none) == (searcher.staff is not none)
+}
+
+pub fn Holder.of_staff(staff: Staff<Text>) -> Holder { Holder { staff, shop: none } }
+
 // A partner's key gets 401 from any route that doesn't have these options.
 pub const open_to_partners = http.Options { caller_kinds: ["_", "device"] }
 
@@ -83,8 +116,8 @@ pub fn unmarked_tires<C>(_: Staff<C>) -> sql.Writable<Tires, sql.Everyone> {
 pub fn markable_tires(_: Dealer) -> sql.Writable<Tires, sql.Everyone> { Tires.rows() }
 
 // The only way to read tires without being staff. search.stet checks the rows that it gives.
-pub fn visible_tires(searcher: Searcher) -> sql.Rows<TireRow> {
-  if searcher.staff is not none { return with_held(Tires.rows()) }
+pub fn visible_tires(staff: Staff<Text>?) -> sql.Rows<TireRow> {
+  if staff is not none { return with_held(Tires.rows()) }
   with_held(Tires.rows().where("for_partners"))
 }
 
@@ -125,8 +158,26 @@ pub Holds is row_ids.Table {
   fn column() -> row_ids.Column { Holds.whole().ids_in("id") }
 }
 
-pub fn holds<C>(staff: Staff<C>) -> sql.Writable<Holds, sql.Everyone> {
-  Holds.whole().for_staff(staff)
+// Staff have every live hold. A shop has only its own, and can't add one for anyone else.
+pub fn holds(holder: Holder) -> sql.Writable<Holds, sql.Everyone> {
+  live = Holds.whole().shared()
+  if holder.shop is some(shop) { live.restrict_to("partner_id = {shop}") } else { live }
+}
+
+pub data HoldRow is sql.Row {
+  id: Id<Holds>,
+  partner_id: Int?,
+  partner: Text?,
+  note: Text?,
+  expires_at: Moment,
+}
+
+// The same holds, each with its shop's name.
+pub fn named_holds(holder: Holder) -> sql.Rows<HoldRow> {
+  """
+    select hold.*, partner.name as partner
+    from {holds(holder)} left join {Partners.rows()} on partner.id = hold.partner_id
+    """
 }
 
 // Nobody has these any more, so any caller may clear them away.

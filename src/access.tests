@@ -77,7 +77,7 @@ test "a key ends when it's revoked, or with its partner" {
   })
 }
 
-test "a key only searches, and counter staff don't manage partners" {
+test "a key only searches and holds, and counter staff don't manage partners" {
   with_server(() => {
     dealer = logged_in("dealer")
     (partner, ann) = (partner_of(dealer), hire(dealer, "ann"))
@@ -85,6 +85,7 @@ test "a key only searches, and counter staff don't manage partners" {
 
     for_staff: List<Text> = [
       "POST /tires", "PATCH /tires/1", "DELETE /tires/1", "POST /password", "POST /logout",
+      "POST /holds/1/sell",
     ]
     for_dealer: List<Text> = [
       "PUT /tires/1/for-partners",

@@ -101,6 +101,15 @@ pub Migrations is db.Schema {
         or not exists (select 1 from held_tire where tire_id = new.id)
         """,
     ),
+    db_rules.on_update(
+      "shop_holds_only_marked_tires",
+      "tire",
+      """
+        new.for_partners or not exists (
+          select 1 from held_tire join hold on hold.id = held_tire.hold_id
+          where held_tire.tire_id = new.id and hold.partner_id is not null)
+        """,
+    ),
   ]
 }
 

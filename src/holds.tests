@@ -2,7 +2,7 @@ import server/scenarios { Reply, TestClient, anonymous, day, kill, move_clock, s
 import server/test_db
 import ./shop {
   NewTire, address_of, found_ids, hire, hold, logged_in, mark, stock_tire, axle_ids, car_ids,
-  propose, search, sell, tire_ids, with_server,
+  propose, search, sell, new_partner, partner_of, request_key, with_key, tire_ids, with_server,
 }
 
 with scenarios
@@ -15,14 +15,31 @@ const d = 4
 const e = 5
 const f = 6
 
-data Cast { dealer: TestClient, clerk: TestClient }
+// North is partner 1, and has two keys. `norths_key` is the id of the first.
+data Cast {
+  dealer: TestClient,
+  clerk: TestClient,
+  north: TestClient,
+  north_too: TestClient,
+  south: TestClient,
+  norths_key: Text,
+}
 
 fn set_up() -> Cast {
   dealer = logged_in("dealer")
   treads: List<shop.Hundredths> = [7, 7, 6, 5.5, 3, 6.9]
   for tread_mm in treads { _ = stock_tire(dealer, NewTire { tread_mm }) }
   for id in a..=e { _ = mark(dealer, id) }
-  Cast { dealer, clerk: hire(dealer, "clerk") }
+  north = new_partner(dealer, "North")
+  keys = [1, 2].map(_ => request_key(dealer, north))
+  Cast {
+    dealer,
+    clerk: hire(dealer, "clerk"),
+    north: with_key(keys[0]),
+    north_too: with_key(keys[1]),
+    south: partner_of(dealer, "South"),
+    norths_key: keys[0].text_at("id"),
+  }
 }
 
 fn listed(client: TestClient) -> List<Int> { found_ids(client.get("/holds")) }
@@ -310,5 +327,118 @@ test "a retry doesn't place a hold twice, or bring back one that has ended" {
     if each(true, false) { wait(1h) } else { _ = clerk.delete(address_of(placed)) }
     expect hold(keyed, [c, d], seconds: 3_600).text_at("code") == "already_done"
     expect listed(clerk) == []
+  })
+}
+
+// ## Shops
+
+test "a shop sees and releases just its own holds, by any of its keys" {
+  with_server(() => {
+    Cast { clerk, north, north_too, south, .. } = set_up()
+    placed = [hold(north, [b, a], note: "Order 17"), hold(clerk, [c]), hold(south, [d])]
+    expect placed.map(one => one.json_at("partner")) == [`"North"`, "null", `"South"`]
+    expect listed(clerk) == [1, 2, 3] and listed(north_too) == [1] and listed(south) == [3]
+    expect north_too.get("/holds/1").body == placed[0].body
+    expect clerk.get("/holds/1").body == placed[0].body
+
+    for method in ["GET", "DELETE"] {
+      missing = south.call(method, "/holds/99", "")
+      expect missing.status() == 404
+      for id in [1, 2] {
+        expect south.call(method, "/holds/{id}", "").body == missing.body
+      }
+    }
+
+    expect sell(north, placed[0]).status() == 401 and held_ids(south) == [a, b, c, d]
+    expect north_too.delete("/holds/1").status() == 204 and clerk.delete("/holds/3").status() == 204
+    expect listed(clerk) == [2]
+  })
+}
+
+test "a shop can't tell an unmarked tire from a missing one, even if it's held or wouldn't fit" {
+  with_server(() => {
+    Cast { clerk, south, .. } = set_up()
+    missing = hold(south, [c, 99])
+    expect missing.status() == 404
+    for ids in [[c, f], [e, f]] { expect hold(south, ids).body == missing.body }
+    _ = hold(clerk, [c, f])
+    expect hold(south, [f]).body == missing.body and hold(south, [c]).status() == 409
+    expect held_ids(south) == [c]
+  })
+}
+
+// Adds thirteen marked tires that all match, and returns their ids.
+fn thirteen_more(dealer: TestClient) -> List<Int> {
+  ids = List.filled_by(13, _ => stock_tire(dealer, NewTire { size: "205/55R16", tread_mm: 6 }))
+  for id in ids { _ = mark(dealer, id) }
+  ids
+}
+
+test "a shop may have twelve tires in live holds, whichever keys it uses" {
+  with_server(() => {
+    Cast { dealer, clerk, north, north_too, south, .. } = set_up()
+    ids = thirteen_more(dealer)
+    _ = [hold(south, [c]), hold(clerk, [d])]
+    _ = [hold(north, ids[..4], seconds: 60), hold(north_too, ids[4..8]), hold(north, ids[8..10])]
+    expect hold(north, [e]).status() == 201
+    expect hold(north, [a, b]).text_at("code") == "too_many_held"
+    expect hold(north_too, [a]).status() == 201
+
+    refusal = hold(north, [b])
+    expect refusal.status() == 409 and refusal.text_at("code") == "too_many_held"
+    expect hold(north, [c]).text_at("code") == "tire_held" and hold(north, [b, e]).status() == 422
+
+    wait(1m)
+    expect hold(north, ids[10..12]).status() == 201
+  })
+}
+
+test "unmarking a tire ends a shop's hold on it for good, but not the staff's" {
+  with_server(() => {
+    Cast { dealer, clerk, north, .. } = set_up()
+    keyed = north.with_header("idempotency-key", "k")
+    (ended, kept) = (hold(keyed, [c, d]), [hold(north, [e]), hold(clerk, [a, b])])
+    expect mark(dealer, d).json_at("held") == "true"
+    expect mark(dealer, d, false).json_at("held") == "false"
+    expect mark(dealer, a, false).json_at("held") == "true"
+    expect hold(keyed, [c, d]).text_at("code") == "already_done"
+
+    _ = mark(dealer, d)
+    expect_ended(clerk, ended)
+    expect held_ids(clerk) == [a, b, e] and listed(clerk) == kept.map(one => one.int_at("id"))
+  })
+}
+
+test "a tire can be unmarked once a shop's hold has expired" {
+  with_server(() => {
+    Cast { dealer, north, .. } = set_up()
+    _ = hold(north, [c, d], seconds: 60)
+    wait(1m)
+    expect mark(dealer, d, false).status() == 200
+  })
+}
+
+test "the database leaves no unmarked tire in a shop's hold, as from an older copy of the server" {
+  with_server(() => {
+    _ = hold(set_up().north, [a, b])
+    with db.Pool = db.new_pool(), db.Db = test_db.of_scene() {
+      expect db.execute("update tire set for_partners = false") fails error.Error {
+        code: "23R01",
+        ..,
+      }
+    }
+  })
+}
+
+test "a shop's holds end with the shop, and not with a key" {
+  with_server(() => {
+    Cast { dealer, clerk, north, north_too, south, norths_key } = set_up()
+    placed = [hold(north, [a, b]), hold(south, [c]), hold(clerk, [d])]
+    expect dealer.delete("/partners/1/keys/{norths_key}").status() == 204
+    expect listed(north_too) == [1] and north.delete("/holds/1").status() == 401
+
+    expect dealer.delete("/partners/1").status() == 204
+    expect_ended(clerk, placed[0])
+    expect held_ids(clerk) == [c, d]
   })
 }

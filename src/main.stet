@@ -21,12 +21,13 @@ import ./staff
 import ./stock
 
 // A statement gets its rows from one of these. Each takes the dealer or staff, apart from
-// `appointment`, `held_tires`, `visible_tires` and `with_held`, which only adds a column.
+// `appointment`, `held_tires`, `named_holds`, `visible_tires` and `with_held`, which adds a column.
 claim never uses tables.Shared.rows except [
   access.all_tires,
   access.appointment,
   access.held_tires,
   access.markable_tires,
+  access.named_holds,
   access.partners,
   access.unmarked_tires,
   access.visible_tires,
@@ -36,7 +37,7 @@ claim never uses tables.Shared.rows except [
 // The library's other way to a table's rows is only used to name its column of ids.
 claim never uses tables.Shared.whole except [access.Tires.column, access.Partners.column]
 
-// A statement gets holds from `expired_holds` or `holds`.
+// Holds have a line of another kind. Only `holds` gives live ones, and only those of the caller.
 claim never uses tables.Unowned.whole except [
   access.Holds.column,
   access.expired_holds,
@@ -44,21 +45,23 @@ claim never uses tables.Unowned.whole except [
   access.with_held,
 ]
 
-// So a partner's tires come from one of these two, which claim that each of them is marked.
-claim never uses access.visible_tires except [search.find_page, search.show_tire]
+// So a partner's tires come from one of these three, which claim that each of them is marked.
+claim never uses access.visible_tires except [search.find_each, search.find_page, search.show_tire]
 
 fn add_routes(edit router: http.Router<Text>) {
   // These are how a start appoints the dealer, and no route may use them.
   claim never uses access.appointment
   claim never uses members.allowed_by_app
 
-  // Only staff may call a route that writes, unless it's about the caller's own login.
+  // Only staff may call a route that writes, unless it's about the caller's own login or holds.
   claim before http.Router.adds(_, route, _) {
     not route.writes
       or route.entry is :staff
       or route.text == "POST /login"
       or route.text == "POST /logout"
       or route.text == "POST /password"
+      or route.text == "POST /holds"
+      or route.text == "DELETE /holds/:id"
   }
 
   staff.add_routes(edit router)

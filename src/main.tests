@@ -224,6 +224,23 @@ test "a partner can't tell a tire that has lost its mark from one that's been so
   })
 }
 
+test "a partner can't tell whose a held tire is" {
+  set_time_limit(5m)
+  two_worlds.run(with_server, worlds => {
+    dealer = logged_in("dealer")
+    (north, south) = (partner_of(dealer), partner_of(dealer, "South"))
+    for _ in 0..4 { _ = mark(dealer, stock_tire(dealer)) }
+    _ = shop.hold(south, [3])
+    _ = worlds.secretly_either(
+      owner: dealer,
+      outsiders: [south, anonymous()],
+      () => shop.hold(north, [1, 2], note: "Order 17"),
+      () => shop.hold(dealer, [2, 1], seconds: 604_800),
+    )
+    worlds.also_get(["/holds?limit=1", "/tires?filter=held"])
+  })
+}
+
 // Staff may sell a marked tire, so no query of the tires themselves would stay the same for them.
 // This logs each write of a mark instead, even if the tire that's tried has that mark already.
 const log_marks: Sql = """
@@ -242,9 +259,14 @@ fn set_up_partner(name: Str) -> Customer {
   dealer = logged_in("dealer")
   hired = hire(dealer, "{name}-clerk")
   clerk = as_user(hired.name).with_login(shop.set_password(hired, "only this clerk knows"))
-  partner = partner_of(dealer, name)
+  shop_id = shop.new_partner(dealer, name)
+  partner = shop.with_key(shop.request_key(dealer, shop_id))
   for _ in 0..4 { _ = mark(dealer, stock_tire(clerk)) }
   _ = stock_tire(clerk, NewTire { brand: "Kept back from {name}" })
+  held = [1, 2, 3].map(_ => mark(dealer, stock_tire(clerk)).int_at("id"))
+  unmarked = stock_tire(clerk, NewTire { brand: "Held back from {name}" })
+  _ = shop.hold(partner, held[..2], note: "For {name}")
+  _ = shop.hold(clerk, [held[2], unmarked], note: "Not for {name}")
   _ = partner.get(
     "/tires?filter=true&sort=id&after={partner.get("/tires?limit=1").text_at("next")}"
   )
@@ -253,8 +275,8 @@ fn set_up_partner(name: Str) -> Customer {
     people: [partner],
     staff: [dealer, clerk],
     refused: [
-      (partner, "POST PUT PATCH DELETE /* except /login"),
-      (partner, "GET /* except /tires /tires/:id /proposals/* /healthz"),
+      (partner, "POST PUT PATCH DELETE /* except /login /holds /holds/:id"),
+      (partner, "GET /* except /tires /tires/:id /proposals/* /holds /holds/:id /healthz"),
       (clerk, "/partners/*"),
       (clerk, "/staff/*"),
     ],
@@ -262,8 +284,15 @@ fn set_up_partner(name: Str) -> Customer {
       ([partner], "select * from tire"),
       ([partner, clerk], "select * from partner"),
       ([partner, clerk], "select * from mark_write"),
+      (
+        [partner],
+        "select * from hold where partner_id is distinct from {shop_id} and expires_at > now()",
+      ),
     ],
-    never_sees: [([partner], "select brand from tire where not for_partners")],
+    never_sees: [
+      ([partner], "select brand from tire where not for_partners"),
+      ([partner], "select note from hold where partner_id is distinct from {shop_id}"),
+    ],
   }
 }
 

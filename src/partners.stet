@@ -29,7 +29,7 @@ pub fn add_routes(edit router: http.Router<Text>) {
 data Partner is Json, Row { id: Id<Partners>, name: Text }
 data NewPartner is Json { name: Label }
 
-fn Partner.device_id(self) -> Text { "partner-{@id.value}" }
+fn Partner.device_id(self) -> Text { access.device_id(@id.value) }
 
 fn add_partner(dealer: Dealer, edit tx: Tx, new: NewPartner) -> Created<Partner> {
   Created(
@@ -45,7 +45,8 @@ fn list_partners(dealer: Dealer, paging: owned.Wanted<500>) -> Page<Partner> {
   db.page<Partner>(access.partners(dealer), "id", paging.page())
 }
 
-// Transactions are serializable, so this revokes even a key that is being issued meanwhile.
+// Transactions are serializable, so this revokes even a key that is being issued meanwhile. The
+// shop's holds are deleted with its row.
 fn remove_partner(dealer: Dealer, edit tx: Tx, id: Int) {
   partner = error.found(tx.find<Partner>(access.partners(dealer), id))
   api_keys_sql.revoke_device_keys(edit tx, partner.device_id())

@@ -3,7 +3,7 @@ import error
 import filters { Comparison, Filter, Operand, Value }
 import server/db { Page, PageRequest, Tx }
 import server/db_query
-import server/http
+import server/http { Staff }
 import server/owned
 import server/verbs { Verbs }
 import ./access { Searcher, TireRow }
@@ -38,8 +38,8 @@ fn list_tires(
 fn show_tire(searcher: Searcher, edit tx: Tx, id: Int) -> Tire {
   claim if succeeds and searcher.staff is none { result.for_partners }
 
-  found = error.found(tx.find<Tire>(access.visible_tires(searcher), id))
-  confirm_visible(searcher, found)
+  found = error.found(tx.find<Tire>(access.visible_tires(searcher.staff), id))
+  confirm_visible(searcher.staff, found)
   found
 }
 
@@ -62,7 +62,7 @@ pub fn find_page(
   }
 
   page = matching(searcher, filter, sort, among).page<Tire>(wanted)
-  for one in page.items { confirm_visible(searcher, one) }
+  for one in page.items { confirm_visible(searcher.staff, one) }
   if among == :free and page.items.any(one => one.held) {
     fail error.other("a search for free tires found a held one")
   }
@@ -70,12 +70,34 @@ pub fn find_page(
   page
 }
 
+// The tires with these ids, in the same order. One that the caller may not see gets the same 404 as
+// one that doesn't exist.
+pub fn find_each(staff: Staff<Text>?, edit tx: Tx, ids: [Int]) -> List<Tire> {
+  claim if succeeds {
+    result.size == ids.size and every i, one in result { one.id.value == ids[i] }
+  }
+
+  claim if succeeds and staff is none {
+    every one in result { one.for_partners }
+  }
+
+  found = tx.all<Tire>("select * from {access.visible_tires(staff)} where id = any({ids})")
+  var tires = List<Tire>()
+  for id in ids {
+    one = found.first_where(one => one.id.value == id) else fail error.not_found()
+    confirm_visible(staff, one)
+    tires.push(one)
+  }
+
+  tires
+}
+
 // The SQL already leaves out unmarked tires, but no proof can see that. This fails the request
 // instead of dropping the tire, since a short page would give it away and hide the bug.
-fn confirm_visible(searcher: Searcher, one: Tire) {
-  claim fails == (searcher.staff is none and not one.for_partners)
+fn confirm_visible(staff: Staff<Text>?, one: Tire) {
+  claim fails == (staff is none and not one.for_partners)
 
-  if searcher.staff is none and not one.for_partners {
+  if staff is none and not one.for_partners {
     fail error.other("a partner's search found an unmarked tire")
   }
 }
@@ -90,7 +112,7 @@ fn matching(searcher: Searcher, filter: Str, sort: Str, among: Among) -> db_quer
   }
 
   db_query.build("tires", wanted, filters.parse_sort(sort), _ => {
-    db_query.table(access.visible_tires(searcher), fields(), rule: rule)
+    db_query.table(access.visible_tires(searcher.staff), fields(), rule: rule)
   })
 }
 

@@ -77,6 +77,7 @@ fn remove_tire(staff: Staff<Text>, edit tx: Tx, id: Int) {
 data Mark is Json { for_partners: Bool }
 
 fn mark_tire(dealer: Dealer, edit tx: Tx, id: Int, mark: Mark) -> Tire {
+  if not mark.for_partners { holds.end_shops_hold(dealer, edit tx, id) }
   tires = access.markable_tires(dealer)
   tx.execute("update {tires} set for_partners = {mark.for_partners} where id = {id}")
   error.found(tx.find<Tire>(access.with_held(tires), id))
