@@ -2,7 +2,6 @@
 import sql
 import server/api_keys_sql
 import server/db
-import server/db_rules
 import server/idempotency_sql
 import server/members_sql
 import server/session_sql
@@ -90,24 +89,27 @@ pub Migrations is db.Schema {
           unique (hold_id, place))
         """,
     ).block_rollback(),
-    // The key above keeps a held tire from being removed. Both also bind an older copy that's still
-    // serving.
-    db_rules.on_update(
-      "held_tire_stays_as_promised",
-      "tire",
+    // The key above keeps a held tire from being removed, and this from being changed. Both also
+    // bind an older copy that's still serving. With db_rules, all updates of tires would take
+    // turns.
+    db.step(
+      "guard_held_tires",
       """
-        (new.size, new.brand, new.tread_mm, new.load_index, new.date_code)
-          = (old.size, old.brand, old.tread_mm, old.load_index, old.date_code)
-        or not exists (select 1 from held_tire where tire_id = new.id)
-        """,
-    ),
-    db_rules.on_update(
-      "shop_holds_only_marked_tires",
-      "tire",
-      """
-        new.for_partners or not exists (
-          select 1 from held_tire join hold on hold.id = held_tire.hold_id
-          where held_tire.tire_id = new.id and hold.partner_id is not null)
+        create function guard_held_tire() returns trigger language plpgsql as $$
+        begin
+          if exists (
+            select 1 from held_tire join hold on hold.id = held_tire.hold_id
+            where held_tire.tire_id = old.id and (
+              (new.size, new.brand, new.tread_mm, new.load_index, new.date_code)
+                <> (old.size, old.brand, old.tread_mm, old.load_index, old.date_code)
+              or (hold.partner_id is not null and not new.for_partners)))
+          then
+            raise check_violation using constraint = 'held_tire_stays_as_promised';
+          end if;
+          return null;
+        end $$;
+        create trigger held_tire_stays_as_promised after update on tire
+          for each row execute function guard_held_tire()
         """,
     ),
   ]

@@ -85,7 +85,7 @@ fn count_held(holder: Holder, edit tx: Tx) -> Int {
 pub fn make_sure_free(edit tx: Tx, tire_ids: [Int]) {
   clear_expired(edit tx, tire_ids)
   held = tx.one<Int>("""
-    select tire_id from {access.held_tires()} where tire_id = any({tire_ids}) order by tire_id limit 1
+    select tire_id from {access.held_tires()} where tire_id in ({tire_ids}) order by tire_id limit 1
     """)
 
   if held is some(id) {
@@ -98,7 +98,7 @@ pub fn make_sure_free(edit tx: Tx, tire_ids: [Int]) {
 fn clear_expired(edit tx: Tx, tire_ids: [Int]) {
   tx.execute("""
     delete from {access.expired_holds()}
-    where id in (select held.hold_id from {access.held_tires()} held where held.tire_id = any({tire_ids}))
+    where id in (select held.hold_id from {access.held_tires()} held where held.tire_id in ({tire_ids}))
     """)
 }
 

@@ -217,9 +217,8 @@ test "the database keeps a held tire as it was promised, as from an older copy o
     ]
 
     with db.Pool = db.new_pool(), db.Db = test_db.of_scene() {
-      // That's the code for a broken rule.
       for statement in careless {
-        expect db.execute(statement) fails error.Error { code: "23R01", .. }
+        expect db.execute(statement) fails error.Error { cause: :constraint(_), .. }
       }
 
       expect db.execute("delete from tire") fails error.Error { cause: :foreign_key(_), .. }
@@ -423,7 +422,7 @@ test "the database leaves no unmarked tire in a shop's hold, as from an older co
     _ = hold(set_up().north, [a, b])
     with db.Pool = db.new_pool(), db.Db = test_db.of_scene() {
       expect db.execute("update tire set for_partners = false") fails error.Error {
-        code: "23R01",
+        cause: :constraint(_),
         ..,
       }
     }
