@@ -1,3 +1,4 @@
+import tasks
 import server/scenarios { Reply, TestClient, anonymous, day, kill, move_clock, start, wait }
 import server/test_db
 import ./shop {
@@ -439,5 +440,90 @@ test "a shop's holds end with the shop, and not with a key" {
     expect dealer.delete("/partners/1").status() == 204
     expect_ended(clerk, placed[0])
     expect held_ids(clerk) == [c, d]
+  })
+}
+
+// ## Callers who act at once
+// test/holds_at_once.py runs these races on two real copies of the server.
+
+fn at_once(first: concurrent fn() -> Reply, second: concurrent fn() -> Reply) -> List<Int> {
+  simulate(only: [], () => tasks.map_index(2, i => if i == 0 {
+    first().status()
+  } else {
+    second().status()
+  }))
+}
+
+test "of two holds that share a tire, just one is placed" {
+  with_server(() => {
+    Cast { clerk, north, .. } = set_up()
+    if each(false, true) {
+      _ = hold(clerk, [c, b], seconds: 1)
+      wait(1s)
+    }
+
+    statuses = at_once(() => hold(north, [a, b]), () => hold(clerk, [c, b]))
+    outcome = (statuses, held_ids(clerk))
+    expect outcome == ([201, 409], [a, b]) or outcome == ([409, 201], [b, c])
+  })
+}
+
+test "two keys can't take a shop over its limit together" {
+  with_server(() => {
+    Cast { dealer, north, north_too, .. } = set_up()
+    ids = thirteen_more(dealer)
+    for set in ids[..10].chunks(4) { _ = hold(north, set) }
+    statuses = at_once(() => hold(north, [a, b]), () => hold(north_too, [c, d]))
+    expect statuses.sorted() == [201, 409] and held_ids(dealer).size == 12
+  })
+}
+
+test "a hold that's sold as it's ended in another way is either all gone or all free" {
+  with_server(() => {
+    Cast { dealer, clerk, north, .. } = set_up()
+    placed = hold(north, [c, d])
+    way = each(0..3)
+    statuses = at_once(
+      () => sell(clerk, placed),
+      () => match way {
+        0 => sell(dealer, placed)
+        1 => north.delete(address_of(placed))
+        else => mark(dealer, d, false)
+      },
+    )
+
+    expect statuses == [200, 404] or statuses == [404, if way == 1 { 204 } else { 200 }]
+    is_sold = statuses[0] == 200 or way == 0
+    expect found_ids(search(clerk, "id in (3, 4)")).size == if is_sold { 0 } else { 2 }
+    expect held_ids(clerk) == [] and listed(clerk) == []
+  })
+}
+
+test "a tire isn't both held and removed or changed" {
+  with_server(() => {
+    Cast { clerk, north, .. } = set_up()
+    if each(false, true) {
+      statuses = at_once(() => hold(north, [c, d]), () => clerk.delete("/tires/{d}"))
+      expect statuses == [201, 409] or statuses == [404, 204]
+    } else {
+      statuses =
+        at_once(() => hold(north, [c, d]), () => clerk.patch("/tires/{d}", `{"tread_mm":1}`))
+      expect statuses == [201, 409] or statuses == [422, 200]
+    }
+  })
+}
+
+test "no hold outlasts its shop or a mark, even one that's placed meanwhile" {
+  with_server(() => {
+    Cast { dealer, north, .. } = set_up()
+    if each(false, true) {
+      statuses = at_once(() => hold(north, [c, d]), () => mark(dealer, d, false))
+      expect statuses == [201, 200] or statuses == [404, 200]
+    } else {
+      statuses = at_once(() => hold(north, [c, d]), () => dealer.delete("/partners/1"))
+      expect statuses == [201, 204] or statuses == [401, 204]
+    }
+
+    expect held_ids(dealer) == [] and listed(dealer) == []
   })
 }
