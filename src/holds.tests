@@ -527,3 +527,119 @@ test "no hold outlasts its shop or a mark, even one that's placed meanwhile" {
     expect held_ids(dealer) == [] and listed(dealer) == []
   })
 }
+
+// ## One day at the shop
+// Each part goes on from the one before it.
+
+test "sets are held, refused, sold, expired and ended in turn, on one database" {
+  set_time_limit(2m)
+  with_server(() => {
+    cast = set_up()
+    first = cast.north_holds_an_axle()
+    cast.south_is_refused()
+    cast.clerk_sells(first)
+    second = cast.a_hold_expires()
+    cast.dealer_unmarks(second)
+    cast.south_reaches_its_limit()
+    cast.twenty_ask_at_once()
+  })
+}
+
+fn Cast.north_holds_an_axle(self) -> Reply {
+  placed = hold(@north, [b, a], note: "Order 17")
+  expect placed.status() == 201 and tire_ids(placed) == [b, a]
+  expect placed.text_at("partner") == "North" and placed.is_time_near("expires_at", day)
+  for client in [@north, @south, @clerk] {
+    expect axle_ids(propose(client, "axles")) == [(c, d)] and car_ids(propose(client, "cars")) == []
+    expect held_ids(client) == [a, b]
+  }
+
+  expect listed(@north_too) == [1] and listed(@clerk) == [1] and listed(@south) == []
+  expect @south.get("/holds/1").status() == 404 and @south.delete("/holds/1").status() == 404
+  placed
+}
+
+fn Cast.south_is_refused(self) {
+  expect hold(@south, [b, c]).status() == 409
+  missing = hold(@south, [c, 99])
+  expect missing.status() == 404
+  for ids in [[c, f], [e, f]] { expect hold(@south, ids).body == missing.body }
+  bad_sets: List<List<Int>> = [[c, e], [a, e], [a, b, d, e]]
+  for ids in bad_sets { expect hold(@south, ids).status() == 422 }
+  bad_ids: List<List<Int>> = [[], [c, c], [c, d, e]]
+  for ids in bad_ids { expect hold(@south, ids).status() == 400 }
+  for seconds in [0, 604_801] { expect hold(@south, [c], seconds: seconds).status() == 400 }
+  expect held_ids(@clerk) == [a, b]
+}
+
+fn Cast.clerk_sells(self, placed: Reply) {
+  expect @clerk.delete("/tires/{a}").status() == 409
+  expect @clerk.patch("/tires/{a}", `{"tread_mm":6.8}`).status() == 409
+  expect @clerk.patch("/tires/{a}", `{"rack":"B2","tread_mm":7.0}`).status() == 200
+  expect sell(@north, placed).status() == 401 and listed(@north) == [1]
+
+  sold = sell(@clerk, placed)
+  expect sold.status() == 200 and tire_ids(sold) == [b, a]
+  expect sold.text_at("tires.0.rack") == "A1" and sold.text_at("tires.1.rack") == "B2"
+  for id in [a, b] { expect @clerk.get("/tires/{id}").status() == 404 }
+  expect_ended(@clerk, placed)
+}
+
+fn Cast.a_hold_expires(self) -> Reply {
+  brief = hold(@south, [c, d], seconds: 2)
+  wait(3s)
+  expect [@north, @south, @clerk].all(client => listed(client).is_empty())
+  expect_ended(@clerk, brief)
+  expect held_ids(@clerk) == [] and axle_ids(propose(@south, "axles")) == [(c, d)]
+
+  placed = hold(@north, [c, d])
+  expect placed.status() == 201
+  expect @dealer.delete("/partners/1/keys/{@norths_key}").status() == 204
+  expect listed(@north_too) == [placed.int_at("id")]
+  placed
+}
+
+fn Cast.dealer_unmarks(self, norths: Reply) {
+  for for_partners in [false, true] {
+    _ = mark(@dealer, d, for_partners)
+    expect @north_too.get(address_of(norths)).status() == 404 and held_ids(@clerk) == []
+    expect_ended(@clerk, norths)
+  }
+
+  clerks = hold(@clerk, [c, f])
+  expect clerks.json_at("partner") == "null"
+  expect hold(@south, [c]).status() == 409 and hold(@south, [f]).status() == 404
+  for for_partners in [false, true] { _ = mark(@dealer, c, for_partners) }
+  expect @clerk.get(address_of(clerks)).body == clerks.body
+  expect @clerk.delete(address_of(clerks)).status() == 204
+}
+
+fn Cast.south_reaches_its_limit(self) {
+  ids = thirteen_more(@dealer)
+  expect hold(@clerk, [c, d, ids[0], ids[1]]).status() == 422
+  expect ids.chunks(4).map(set => hold(@south, set).status()) == [201, 201, 201, 409]
+  expect @dealer.delete("/partners/2").status() == 204 and held_ids(@clerk) == []
+  expect ids.chunks(4).map(set => hold(@clerk, set).status()) == [201, 201, 201, 201]
+}
+
+fn Cast.twenty_ask_at_once(self) {
+  askers = List.filled_by(20, i => {
+    (if i % 2 == 0 { @north_too } else { @clerk }).with_header("idempotency-key", "k{i}")
+  })
+
+  replies = tasks.map_index(20, i => hold(askers[i], [c, d]))
+  expect replies.count(reply => reply.status() == 409) == 19
+  winner = replies.find_where(reply => reply.status() == 201) else panic("nobody got the hold")
+  placed = replies[winner]
+  expect hold(askers[winner], [c, d]).body == placed.body
+  expect listed(@clerk).size == 5 and @clerk.get("/holds").json_at("items.4") == placed.body
+  expect tire_ids(placed) == [c, d]
+
+  kill()
+  start([])
+  expect @clerk.get(address_of(placed)).body == placed.body
+  statuses = at_once(() => sell(@clerk, placed), () => @clerk.delete(address_of(placed)))
+  outcome = (statuses, found_ids(search(@clerk, "id in (3, 4)")))
+  expect outcome == ([200, 404], []) or outcome == ([404, 204], [c, d])
+  expect not held_ids(@clerk).any(id => id == c or id == d)
+}

@@ -110,6 +110,25 @@ def check():
         after = page.get("next")
     assert len(seen) == 2 * MOST
 
+    # Hold every car, which makes the largest pages of holds.
+    def hold(car):
+        tires = [tire["id"] for end in ("front", "rear") for tire in car[end]["tires"]]
+        call(token, "POST", "/holds", {"tires": tires, "note": "🛞" * 100, "seconds": 604_800}, status=201)
+
+    cars = call(token, "GET", f"/proposals/cars?filter={quote('load_index = 91')}")["sets"]
+    with ThreadPoolExecutor(4) as pool:
+        list(pool.map(hold, cars))
+    assert propose(token, "cars", 91) == 0
+
+    began, holds, after = time.monotonic(), [], ""
+    while after is not None:
+        page = call(token, "GET", f"/holds?after={after}")
+        holds += page["items"]
+        after = page.get("next")
+    print(f"{len(holds)} holds listed in {time.monotonic() - began:.2f} s")
+    assert len({tire["id"] for hold in holds for tire in hold["tires"]}) == 4 * len(holds) == 4 * len(cars)
+    assert call(token, "POST", f"/holds/{holds[-1]['id']}/sell") == holds[-1]
+
 
 settings = {**os.environ, "DEALER_NAME": "dealer", "DEALER_PASSWORD": PASSWORD}
 with open("server.log", "w") as log:
