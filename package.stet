@@ -7,5 +7,6 @@ limits src/main.stet
 
   // One file says which rows a statement can reach. Plain SQL can reach any.
   only src/access may use server/tables
+  only src/holds may use src/access.held_tires, src/access.expired_holds, src/access.holds
   only src/partners may use api_keys_sql.device_key_rights
   nobody may use db.unchecked

@@ -47,6 +47,13 @@ type Seconds = Int where 1 <= it <= 604_800
 data NewHold is Json { tires: TireIds, note: Note? = none, seconds: Seconds = 86_400 }
 
 fn place_hold(searcher: Searcher, edit tx: Tx, new: NewHold) -> Created<Hold> {
+  // It only holds a good set, of tires that this caller was allowed to find.
+  claim if succeeds {
+    any search.find_each(staff, _, ids) returned found {
+      (staff is none) == (searcher.staff is none) and ids == new.tires and car.is_good_set(found)
+    }
+  }
+
   holder = Holder.writing(searcher, edit tx)
   tires = search.find_each(holder.staff, edit tx, new.tires)
   if not car.is_good_set(tires) {
@@ -126,25 +133,46 @@ fn find_hold(holder: Holder, edit tx: Tx, id: Int) -> Hold {
 }
 
 fn with_tires(holder: Holder, edit tx: Tx, found: [HoldRow]) -> List<Hold> {
+  claim if succeeds and holder.shop is not none {
+    every one in found { one.partner_id == holder.shop }
+  }
+
+  claim if succeeds and holder.staff is none {
+    every shown in result {
+      every one in shown.tires { one.for_partners }
+    }
+  }
+
+  // The SQL already leaves out other shops' holds, but no proof can see that.
+  if holder.shop is not none and found.any(one => one.partner_id != holder.shop) {
+    fail error.other("a shop's search found someone else's hold")
+  }
+
   places = tx.all<HeldTire>("""
     select * from {access.held_tires()} where hold_id = any({found.map(one => one.id)}) order by place
     """)
 
   tires = search.find_each(holder.staff, edit tx, places.map(one => one.tire_id))
-  found.map(one => {
-    var its_tires = List<Tire>()
-    for i, held in places {
-      if held.hold_id == one.id { its_tires.push(tires[i]) }
-    }
-
-    Hold {
-      id: one.id,
-      tires: its_tires,
-      note: one.note,
-      partner: one.partner,
-      expires_at: one.expires_at,
-    }
+  found.map(one => Hold {
+    id: one.id,
+    tires: tires_in(one.id, places, tires),
+    note: one.note,
+    partner: one.partner,
+    expires_at: one.expires_at,
   })
+}
+
+// `tires` has the tire for each of `places`.
+fn tires_in(hold: Id<Holds>, places: [HeldTire], tires: [Tire]) -> List<Tire> {
+  require places.size == tires.size
+  claim every one in result { tires.has(one) }
+
+  var its_tires = List<Tire>()
+  for i, held in places {
+    if held.hold_id == hold { its_tires.push(tires[i]) }
+  }
+
+  its_tires
 }
 
 // ## Ending one
