@@ -51,7 +51,7 @@ None.
   pair is split between two axles if that makes one more car.
 - Of equally close pairs, the deeper come first, and then the one whose more worn tire is newer. If
   a pair's treads are equal, its older tire counts.
-- A proposal reserves nothing, so two callers may be offered the same tire.
+- A proposal reserves nothing, so two callers may be offered the same tire until one holds it.
 - A proposal gets 422 if over 10,000 tires that aren't held pass its filter.
 - A held car's more worn axle may be at either end. Its pairs are taken as they're given, so four
   tires get 422 even if another order would make a car.
@@ -59,11 +59,13 @@ None.
 - A hold expires by the database's clock.
 - A held tire can be marked and unmarked. A correction of one gets 400 for a bad value before it gets
   409, and a value that's only spelled differently, as with 225/45 r17, is no change.
+- A sale's reply is the hold as it was just before, so its tires have `held` true.
 - A partner's key gets 401 for a sale, as on any route for staff.
 - A new tire isn't for partners until it's marked, and correcting it keeps its mark, even if a
   clerk changes every field.
 - All partners see the same marked tires, with all their fields, including the rack. An unmarked
-  tire gets 404. A partner may be able to tell that unmarked tires exist, as by gaps in the ids.
+  tire gets 404. A partner may be able to tell that unmarked tires or other holds exist, as by gaps in
+  the ids.
 - There's no limit on how much a partner asks.
 - A key belongs to its shop, and works until it's revoked or the shop is removed, even if the dealer
   changes their password or another account becomes the dealer.

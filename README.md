@@ -1,7 +1,8 @@
 # Tire Stock Pairing
 
 An HTTP service on Postgres for a used-tire dealer. Counter staff and partner shops search the stock
-with a filter, and it proposes matched sets for one axle or a whole car, closest in wear first.
+with a filter, and it proposes matched sets for one axle or a whole car, closest in wear first. A
+set can be held for a customer, and then sold in one step.
 
 ## Running it
 
@@ -35,6 +36,15 @@ Offer one of them to partners, and give a shop a key. The key is only shown once
     KEY=$(as_dealer $URL/partners/1/keys --json '{"label": "till", "password": "choose a long one"}' | field key)
     curl -s -H "Authorization: Bearer $KEY" $URL/tires
 
+Hold the axle for a customer for an hour, and sell it. The sale's reply has the racks to pick from.
+
+    HOLD=$(as_dealer $URL/holds --json '{"tires": [1, 2], "note": "Order 17", "seconds": 3600}' | field id)
+    as_dealer $URL/holds
+    as_dealer -X POST $URL/holds/$HOLD/sell
+
+A build from before holds would propose held tires. So stop every such copy before anyone places a
+hold. It won't start again on a database that this build has used.
+
 ## If the dealer's password is lost or stolen
 
 The dealer is one account: the one that `DEALER_NAME` named at the latest start. So start again with
@@ -45,9 +55,9 @@ their sessions have ended for good, on every copy of the server.
   again, with its own password. That undoes a mistyped name, but would also let a thief back in.
 - **Check that you can log in with the new name.** A start with no name, a clerk's name, or a new
   name without a usable password shuts nobody out, and says so in the log.
-- **After a theft, go through the clerks, partners, keys and marks,** which all stay as they were.
-  Read `GET /staff`, `GET /partners`, `GET /partners/:id/keys` for each partner, and
-  `GET /tires?filter=for_partners`, and remove, revoke or unmark whatever you don't know.
+- **After a theft, go through the clerks, partners, keys, marks and holds,** which all stay as they were.
+  Read `GET /staff`, `GET /partners`, `GET /partners/:id/keys` for each partner, `GET /holds` and
+  `GET /tires?filter=for_partners`, and remove, revoke, release or unmark whatever you don't know.
 
 ## Routes
 
@@ -60,8 +70,12 @@ The dealer may do all that staff may, and staff all that partners may.
 | Partners | `GET /tires` | `?filter=`, `sort=` (as in `size,-tread_mm`), `limit=` (up to 500), and `after=` (the last page's `next`) |
 | | `GET /tires/:id` | |
 | | `GET /proposals/axles`, `GET /proposals/cars` | `?filter=`, and `limit=` for only the first sets |
+| | `POST /holds` | `tires`, and optionally `note` and `seconds` |
+| | `GET /holds` | `?limit=` (up to 500) and `after=` |
+| | `GET /holds/:id`, and `DELETE /holds/:id` to release it | |
 | Staff | `POST /tires`, `PATCH /tires/:id` | `size`, `brand`, `tread_mm`, `load_index`, `date_code`, `rack` |
 | | `DELETE /tires/:id`, when it's sold or scrapped | |
+| | `POST /holds/:id/sell` | |
 | | `POST /password` | `password`, `new_password` |
 | | `POST /logout` | |
 | The dealer | `PUT /tires/:id/for-partners` | `for_partners` |
@@ -70,11 +84,12 @@ The dealer may do all that staff may, and staff all that partners may.
 | | `POST /partners/:id/keys`, `GET /partners/:id/keys`, `DELETE /partners/:id/keys/:key_id` | `label`, and the dealer's `password` |
 
 A proposal is `{"sets": […]}`. An axle is `{"tread_gap_mm": 0.7, "tires": [tire, tire]}`, and a car is
-`{"front": axle, "rear": axle}`. Send an `Idempotency-Key` header with a new tire, so that a retry
-can't add it twice.
+`{"front": axle, "rear": axle}`. Send an `Idempotency-Key` header with a new tire or hold, so that a
+retry can't add it twice. A retry gets the first reply, or 409 `already_done` once that tire is gone
+or that hold has ended. So does the retry of a sale, and the racks are then not shown again.
 
-On `GET /tires` and both proposals, a name in the query that the route doesn't take gets 400, and the
-error gives that name.
+On `GET /tires`, `GET /holds` and both proposals, a name in the query that the route doesn't take gets
+400, and the error gives that name.
 
 A size has to end with its rim, once its spaces are dropped, as 225/45R17, 31x10.50R15 LT, 11R22.5 and
 7.50-16 do. A rim is R, D, B or a hyphen, then one to three digits with one decimal place or none,
@@ -82,11 +97,34 @@ and then C, LT or nothing. What comes before it must have a digit, and no hyphen
 400, so leave out the 94W of 225/45R17 94W, and put the 94 in `load_index`. A tire that's already
 saved with such a size still shows, is found by that size, and can be corrected or removed.
 
-A filter can name a tire's six fields, `id` and `for_partners`, and gets 400 for any other. It has
-`=`, `!=`, `<`, `<=`, `>`, `>=`, `in`, `contains`, `starts_with`, `like`, `and`, `or`, `not` and
+A filter can name a tire's six fields, `id`, `for_partners` and `held`, and gets 400 for any other. It
+has `=`, `!=`, `<`, `<=`, `>`, `>=`, `in`, `contains`, `starts_with`, `like`, `and`, `or`, `not` and
 parentheses. A date code is the sidewall's week and year, in quotes, and compares by age:
 
     brand in ("Michelin", "Nokian") and load_index >= 91 and date_code >= "0123"
+
+## Holds
+
+`tires` is one id, two that make an axle, or four that make a car, front pair first. A car is two good
+axles of one size. `note` has up to 100 characters, and `seconds` is from 1 to 604800, or else a day.
+The reply is `{"id", "tires", "note", "partner", "expires_at"}`, with whole tires in the order given.
+`partner` is the shop's name, or null for staff. A refusal holds nothing, and is the first of these:
+
+| Status | Code | When |
+|-|-|-|
+| 400 | | The body is bad |
+| 404 | | A tire doesn't exist, or the caller may not see it |
+| 422 | `not_a_set` | The tires aren't a good axle or car |
+| 409 | `tire_held` | A tire is already held, and the error gives its id |
+| 409 | `too_many_held` | The shop would have over 12 tires held. Staff have no limit |
+
+Staff see every live hold, oldest first, and a shop only its own, by any of its keys. A search still
+finds a held tire, with `held` true, but no proposal has it. Removing it gets 409 `tire_held`, and so
+does a correction of anything but its rack.
+
+A hold ends when it expires, is released or is sold. A shop's hold also ends when the shop is removed or
+one of its tires is unmarked, but not when a key is revoked. It then gets 404, and its unsold tires
+are free.
 
 ## What's proved, and what's tested
 
@@ -109,17 +147,26 @@ Of a proposal's reply:
 - Each `tread_gap_mm` is the true difference between its two tires' treads.
 
 Of the rest:
-- Only staff may call a route that writes, apart from logging in and out and changing a password.
-  This assumes that the server library works as it says.
+- A hold is only placed if the tires that were found for its ids, as that caller, are a single tire, a
+  good axle or a good car. The check of a set passes every one of those. Saving them is only tested.
+- Only staff may call a route that writes, apart from logging in and out, changing a password, and
+  placing or releasing a hold. This assumes that the server library works as it says.
 - The check that a caller is the dealer refuses anyone whose role is counter staff.
 - A date code is read as its week and year, and reads back as it was written.
 
 ### Checked on every call
 - **A partner is only sent marked tires.** The SQL asks for just those, and then each tire that it
   returns is checked, so a slip there gets 500 and shows nothing. It's proved that a search, a single
-  tire and both kinds of proposal only have tires that passed that check. The compiler keeps any
-  other route from reading tires without it, even through a view, unless that route is for staff.
-- **A proposal's search has no id twice.** With the proofs above, no proposal has.
+  tire, both kinds of proposal and the function that builds holds' replies only have tires that passed
+  that check. The compiler keeps any other route from reading tires without it, even through a view,
+  unless that route is for staff.
+- **A proposal's search has no id twice, and no tire whose `held` is true.** With the proofs above, no
+  proposal has. Working out `held` is only tested.
+- **A shop is only sent its own holds.** The SQL asks for just those, and each is checked again. That a
+  shop can't release another's is only tested.
+- **A tire is in one hold at most, and stays as it was promised.** The database refuses to put it in a
+  second, to remove it, to change its size, brand, tread, load index or date code, or to unmark it
+  while a shop has it.
 - **Counter staff can't change a mark.** Their statements get 403 if they would, or if they add a
   marked tire. To get rows without that restriction, a route has to check for the dealer.
 
@@ -128,13 +175,17 @@ These run on a real Postgres:
 - A search returns just the tires that pass the filter. Each field is tried with each comparison,
   alone and in generated filters, in searches and in proposals, against a plain model. So is each
   comparison of one field with another.
-- A search or a proposal refuses a name in its query that it doesn't take, and two values for one.
+- A search, a proposal or the list of holds refuses a name in its query that it doesn't take, and two values for one.
 - Signing in gives the right role, so a partner's key is never staff. A key stops working when it's
   revoked.
 - An unmarked tire doesn't show through a refusal, a page's cursor or the 422 for too many tires, and
   one that has lost its mark looks like one that's been sold. How long a reply takes isn't tested.
 - No route lets a partner change the stock, or counter staff write a mark. That test finds new routes
   by itself.
+- The order of a hold's refusals, a shop's limit, each way that a hold ends, and that a partner can't
+  tell whose a held tire is.
+- A hold is placed, ended or sold whole, and only once, when callers race on one copy or on two. So is
+  a sale that's cut short by a crash.
 - Only the dealer manages accounts, partners and keys.
 - Generated sequences of starts each leave one dealer. So do two copies that start at once, and one
   that's killed as it starts.
