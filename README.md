@@ -55,8 +55,8 @@ their sessions have ended for good, on every copy of the server.
   again, with its own password. That undoes a mistyped name, but would also let a thief back in.
 - **Check that you can log in with the new name.** A start with no name, a clerk's name, or a new
   name without a usable password shuts nobody out, and says so in the log.
-- **After a theft, go through the clerks, partners, keys, marks and holds,** which all stay as they were.
-  Read `GET /staff`, `GET /partners`, `GET /partners/:id/keys` for each partner, `GET /holds` and
+- **After a theft, go through the clerks, partners, keys, marks and holds,** which all stay as they
+  were. Read `GET /staff`, `GET /partners`, `GET /partners/:id/keys` for each partner, `GET /holds` and
   `GET /tires?filter=for_partners`, and remove, revoke, release or unmark whatever you don't know.
 
 ## Routes
@@ -86,7 +86,7 @@ The dealer may do all that staff may, and staff all that partners may.
 A proposal is `{"sets": […]}`. An axle is `{"tread_gap_mm": 0.7, "tires": [tire, tire]}`, and a car is
 `{"front": axle, "rear": axle}`. Send an `Idempotency-Key` header with a new tire or hold, so that a
 retry can't add it twice. A retry gets the first reply, or 409 `already_done` once that tire is gone
-or that hold has ended. So does the retry of a sale, and the racks are then not shown again.
+or that hold has ended. A sale's retry gets that 409 too, so the racks aren't shown again.
 
 On `GET /tires`, `GET /holds` and both proposals, a name in the query that the route doesn't take gets
 400, and the error gives that name.
@@ -175,7 +175,8 @@ These run on a real Postgres:
 - A search returns just the tires that pass the filter. Each field is tried with each comparison,
   alone and in generated filters, in searches and in proposals, against a plain model. So is each
   comparison of one field with another.
-- A search, a proposal or the list of holds refuses a name in its query that it doesn't take, and two values for one.
+- A search, a proposal or the list of holds refuses a name in its query that it doesn't take, and two
+  values for one.
 - Signing in gives the right role, so a partner's key is never staff. A key stops working when it's
   revoked.
 - An unmarked tire doesn't show through a refusal, a page's cursor or the 422 for too many tires, and

@@ -418,6 +418,19 @@ test "a tire can be unmarked once a shop's hold has expired" {
   })
 }
 
+test "the database puts no tire in two holds" {
+  with_server(() => {
+    clerk = set_up().clerk
+    for id in [a, b] { _ = hold(clerk, [id]) }
+    with db.Pool = db.new_pool(), db.Db = test_db.of_scene() {
+      expect db.execute("insert into held_tire values ({a}, 2, 1)") fails error.Error {
+        code: "23505",
+        ..,
+      }
+    }
+  })
+}
+
 test "the database leaves no unmarked tire in a shop's hold, as from an older copy of the server" {
   with_server(() => {
     _ = hold(set_up().north, [a, b])
