@@ -9,7 +9,7 @@ None.
 2. Every tire in a proposed set passes my filter.
 3. No tire appears twice in one proposal.
 4. The pairs closest in wear come first, and I'm never told that there's no set when there is one
-   among the tires that aren't held.
+   among the tires that aren't held. With `same`, that goes for the sets that it allows.
 5. A partner's key only ever sees tires that the dealer has marked for partners. It places and
    releases its own shop's holds, changes nothing else, and can't sell.
 6. Only the dealer puts that mark on a tire or takes it off.
@@ -23,11 +23,16 @@ None.
     promised.
 12. A partner never sees or ends a hold that isn't its shop's.
 13. An ended hold never comes back.
+14. When I ask for the same brand or load index, no proposed set mixes them.
+15. Without `same`, a tire's brand and load index play no part in pairing, so every proposal is as it
+    was before there was a `same`.
 
 ## Other rules
 - Both limits include their ends: treads exactly 2.0 mm apart match, and so do 2323 and 2324.
 - A tread has at most one decimal place, from 0 to 200 mm. A finer one is refused, and not rounded.
-- An axle's tires needn't share a brand or a load index.
+- A set's tires needn't share a brand or a load index, unless a proposal's `same` asks for that.
+- With `same`, the tires are paired afresh, each with its own kind, as rule 4 needs. So the reply may
+  have sets that the plain proposal doesn't, made of tires that would have gone into mixed ones.
 - A car is two good axles of one size, which may differ from each other in tread and age.
 - No tread is too worn and no tire too old to be proposed. That's for the filter to say.
 - A date code is from 2000 or later, and one in the future is refused. Makers number weeks
@@ -36,7 +41,7 @@ None.
 - A size has up to 32 letters, digits, slashes, points and hyphens. A correction that sends a tire's
   size back unchanged is taken even if that has no rim.
 - Spaces are dropped even inside a rim's number, so "4.00-8 55" is saved as 4.00-855.
-- In a filter or a sort, a brand ignores the case of the letters A to Z.
+- In a filter, a sort or `same`, a brand ignores the case of the letters A to Z.
 - A rack's case counts. But `contains`, `starts_with` and `like` ignore the case of A to Z in any
   field.
 - Two fields are compared just as a reply shows them, so `brand = rack` goes by case. A brand and a
@@ -48,7 +53,8 @@ None.
 - A load index is one number from 0 to 279, and a brand, a rack or a partner's name has up to 100
   characters.
 - The closest pairs are taken first, even if other pairs would have made more sets. But a size's last
-  pair is split between two axles if that makes one more car.
+  pair is split between two axles if that makes one more car. With `same`, so is the last pair of
+  each brand or load index in that size.
 - Of equally close pairs, the deeper come first, and then the one whose more worn tire is newer. If
   a pair's treads are equal, its older tire counts.
 - A proposal reserves nothing, so two callers may be offered the same tire until one holds it.
