@@ -1,4 +1,5 @@
 // Which two tires may share an axle, and pairing a stock of them.
+import ./same { Same }
 import ./tire { DateCode, Tire }
 
 // ## The rule
@@ -60,18 +61,22 @@ pub spec fn Axle.uses(self, one: Tire) -> Int {
 
 // ## Pairing
 
+pub fn can_pair(a: Tire, b: Tire, same: Same) -> Bool { can_share_axle(a, b) and same.allows(a, b) }
+
 pub data Pairing { axles: List<Axle>, unpaired: List<Tire> }
 
 // Pairs the two tires that are closest in wear, then the closest of the rest, and so on. Among
-// equals, it favors tires that come earlier in `stock`.
-pub fn pair_up(stock: [Tire]) -> Pairing {
+// equals, it favors tires that come earlier in `stock`. It never pairs tires that `same` keeps
+// apart, so each of them is still free for one of its own kind.
+pub fn pair_up(stock: [Tire], same: Same) -> Pairing {
   // No tire is made up, lost or used twice.
   claim every one: Tire {
     result.axles.sum(axle => axle.uses(one)) + result.unpaired.count_of(one) == stock.count_of(one)
   }
 
   claim every i in 1..result.axles.size { result.axles[i - 1].gap() <= result.axles[i].gap() }
-  claim misses_no_pair(result.axles, stock, max_tread_gap + 1)
+  claim every axle in result.axles { same.allows(axle.left, axle.right) }
+  claim misses_no_pair(result.axles, stock, same, max_tread_gap + 1)
 
   var axles = List<Axle>(), unpaired = copy stock
   for gap in 0..max_tread_gap + 1 {
@@ -80,9 +85,9 @@ pub fn pair_up(stock: [Tire]) -> Pairing {
     }
 
     invariant every axle in axles { axle.gap() < gap }
-    invariant misses_no_pair(axles, stock, gap)
+    invariant misses_no_pair(axles, stock, same, gap)
 
-    round = pair_at_gap(unpaired, gap)
+    round = pair_at_gap(unpaired, same, gap)
     axles.append(round.axles)
     unpaired = round.unpaired
   }
@@ -90,12 +95,12 @@ pub fn pair_up(stock: [Tire]) -> Pairing {
   Pairing { axles, unpaired }
 }
 
-// If two tires could share an axle, then one of them is on an axle that's at least as close in
-// wear. This covers the pairs whose gap is under `gap_limit`.
-pub spec fn misses_no_pair(axles: [Axle], stock: [Tire], gap_limit: Int) -> Bool {
+// If two tires could be proposed as an axle, then one of them is on an axle that's at least as
+// close in wear. This covers the pairs whose gap is under `gap_limit`.
+pub spec fn misses_no_pair(axles: [Axle], stock: [Tire], same: Same, gap_limit: Int) -> Bool {
   every a in stock {
     every b in stock {
-      if a != b and can_share_axle(a, b) and tread_gap(a, b) < gap_limit {
+      if a != b and can_pair(a, b, same) and tread_gap(a, b) < gap_limit {
         any axle in axles {
           axle.uses(a) + axle.uses(b) > 0 and axle.gap() <= tread_gap(a, b)
         }
@@ -105,14 +110,14 @@ pub spec fn misses_no_pair(axles: [Axle], stock: [Tire], gap_limit: Int) -> Bool
 }
 
 // Pairs tires whose treads differ by exactly `gap`, until no such pair is left.
-fn pair_at_gap(take tires: List<Tire>, gap: Int) -> Pairing {
+fn pair_at_gap(take tires: List<Tire>, same: Same, gap: Int) -> Pairing {
   claim every one: Tire {
     result.axles.sum(axle => axle.uses(one)) + result.unpaired.count_of(one)
       == (old tires).count_of(one)
   }
 
-  claim every axle in result.axles { axle.gap() == gap }
-  claim has_no_pair_at(result.unpaired, gap)
+  claim every axle in result.axles { axle.gap() == gap and same.allows(axle.left, axle.right) }
+  claim has_no_pair_at(result.unpaired, same, gap)
 
   var axles = List<Axle>(), unpaired = List<Tire>()
   for done, next in take tires {
@@ -122,7 +127,7 @@ fn pair_at_gap(take tires: List<Tire>, gap: Int) -> Pairing {
     }
 
     found =
-      unpaired.find_where(other => tread_gap(other, next) == gap and can_share_axle(other, next))
+      unpaired.find_where(other => tread_gap(other, next) == gap and can_pair(other, next, same))
     if found is some(at) {
       axles.push(Axle(unpaired.remove(at), next))
     } else {
@@ -133,8 +138,8 @@ fn pair_at_gap(take tires: List<Tire>, gap: Int) -> Pairing {
   Pairing { axles, unpaired }
 }
 
-spec fn has_no_pair_at(tires: [Tire], gap: Int) -> Bool {
+spec fn has_no_pair_at(tires: [Tire], same: Same, gap: Int) -> Bool {
   every a in tires {
-    every b in tires { a == b or not can_share_axle(a, b) or tread_gap(a, b) != gap }
+    every b in tires { a == b or not can_pair(a, b, same) or tread_gap(a, b) != gap }
   }
 }

@@ -2,6 +2,7 @@
 part proofs/car
 
 import ./axle { Axle, Pairing, can_share_axle }
+import ./same { Same }
 import ./tire { Tire, Tread }
 
 pub type Car { pub readonly front: Axle, pub readonly rear: Axle }
@@ -43,7 +44,7 @@ pub fn match_cars(stock: [Tire]) -> List<Car> {
   claim if result.is_empty() { has_no_car(stock) }
   claim takes_closest_first(result, stock)
 
-  pairing = axle.pair_up(stock)
+  pairing = axle.pair_up(stock, Same {})
   joined = join_by_size(pairing.axles)
   split = split_each(joined.lone_axles, pairing.unpaired)
   proof no_car_is_missed(stock, pairing, joined, split)

@@ -4,6 +4,7 @@ part proofs/replies
 import json { Json }
 import ./axle { Axle }
 import ./car { Car }
+import ./same { Same }
 import ./tire { Millimetres, Tire }
 
 pub type SetCount = Int where it >= 1
@@ -16,7 +17,7 @@ pub data AxleProposal is Json { sets: List<AxleView> }
 // With no limit, a proposal has every set that was found.
 pub fn axle_proposal(stock: [Tire], limit: SetCount?) -> AxleProposal {
   // It has just the axles that pairing gives, in their order, up to the limit.
-  spec paired = axle.pair_up(stock).axles
+  spec paired = axle.pair_up(stock, Same {}).axles
   claim result.sets.size == if limit is some(most) { min(most, paired.size) } else { paired.size }
   claim every i, set in result.sets { set.shows(paired[i]) }
 
@@ -27,7 +28,7 @@ pub fn axle_proposal(stock: [Tire], limit: SetCount?) -> AxleProposal {
 
   claim is_drawn_from(result.tires(), stock)
 
-  axles = axle.pair_up(stock).axles
+  axles = axle.pair_up(stock, Same {}).axles
   proposal = AxleProposal { sets: axles.first_items(limit else axles.size).map(axle_view) }
   prove every one: Tire { proposal.tires().count_of(one) <= stock.count_of(one) } by {
     axle_tires_add_up(proposal.sets, axles, one)

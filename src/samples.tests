@@ -1,6 +1,7 @@
 // Tires for the tests of pairing, and the spec's rule written out plainly.
 import server/row_ids { Id }
 import ./access { Tires }
+import ./same { Same }
 import ./tire { DateCode, Tire, TireSize, Tread }
 
 pub fn sample(id: Int, tread_mm: Tread, date_code: Str = "2324", size: Str = "225/45R17") -> Tire {
@@ -29,6 +30,31 @@ pub fn stock_of(drawn: [Drawn]) -> List<Tire> {
     size: Str = if drawn[i].is_narrow { "205/55R16" } else { "225/45R17" }
     sample(i + 1, tire.Millimetres.units(drawn[i].tenths), dates[drawn[i].date], size)
   })
+}
+
+pub type SampleBrand = Int where 0 <= it < 3
+pub data Varied { drawn: Drawn, brand: SampleBrand, is_light: Bool }
+
+// The first two are one brand.
+const brands: [Str; 3] = ["Nokian", "NOKIAN", "Falken"]
+
+// A stock with more than one brand and load index.
+pub fn varied_stock(varied: [Varied]) -> List<Tire> {
+  var stock = stock_of(varied.map(one => one.drawn))
+  for i, one in varied {
+    stock[i].brand = brands[one.brand]
+    stock[i].load_index = if one.is_light { 91 } else { 94 }
+  }
+
+  stock
+}
+
+// Tires may be in one set only if this is equal for all of them.
+pub fn kind_of(one: Tire, same: Same) -> (Text, Int) {
+  (
+    if same.brand { one.brand.upper_ascii() } else { "any" },
+    if same.load_index { one.load_index } else { -1 },
+  )
 }
 
 pub fn wear_apart(a: Tire, b: Tire) -> tire.Millimetres {

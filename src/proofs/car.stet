@@ -83,7 +83,7 @@ spec fn misses_no_car(cars: [Car], stock: [Tire]) -> Bool {
 
 // What pairing, joining and splitting each claim.
 spec fn are_matched(stock: [Tire], pairing: Pairing, joined: Joined, split: [Car]) -> Bool {
-  axle.misses_no_pair(pairing.axles, stock, axle.max_tread_gap + 1)
+  axle.misses_no_pair(pairing.axles, stock, Same {}, axle.max_tread_gap + 1)
     and (every one in stock {
       pairing.unpaired.has(one) or any pair in pairing.axles { pair.uses(one) > 0 }
     })
