@@ -1,9 +1,9 @@
 // Sets for a whole car, which are two axles of one size.
 part proofs/car
 
-import ./axle { Axle, Pairing, can_share_axle }
+import ./axle { Axle, Pairing, can_pair, can_share_axle }
 import ./same { Same }
-import ./tire { Tire, Tread }
+import ./tire { Tire, TireSize, Tread }
 
 pub type Car { pub readonly front: Axle, pub readonly rear: Axle }
   claim @front.left.size == @rear.left.size
@@ -34,37 +34,59 @@ pub fn Car.gaps(self) -> (Int, Int) {
 // How many of the car's four places this tire fills.
 pub spec fn Car.uses(self, one: Tire) -> Int { @front.uses(one) + @rear.uses(one) }
 
-// Joins each size's two closest pairs, then its next two, and so on.
-pub fn match_cars(stock: [Tire]) -> List<Car> {
+// A car's four tires are of one kind. That's their size, and whatever else `same` asks for.
+spec fn kind_of(one: Tire, same: Same) -> (TireSize, Text?, Int?) {
+  (
+    one.size,
+    if same.brand { some(one.brand.lower_ascii()) } else { none },
+    if same.load_index { some(one.load_index) } else { none },
+  )
+}
+
+fn are_one_kind(a: Tire, b: Tire, same: Same) -> Bool {
+  claim result == (kind_of(a, same) == kind_of(b, same))
+
+  a.size == b.size and same.allows(a, b)
+}
+
+pub spec fn Car.is_one_kind(self, same: Same) -> Bool {
+  same.allows(@front.left, @front.right)
+    and same.allows(@rear.left, @rear.right)
+    and same.allows(@front.left, @rear.left)
+}
+
+// Joins each kind's two closest pairs, then its next two, and so on.
+pub fn match_cars(stock: [Tire], same: Same) -> List<Car> {
   // No tire is made up or used twice.
   claim every one: Tire { result.sum(car => car.uses(one)) <= stock.count_of(one) }
   claim every i in 1..result.size { result[i - 1].gaps() <= result[i].gaps() }
+  claim every car in result { car.is_one_kind(same) }
 
   // If any four tires could make a car, then a car is found.
-  claim if result.is_empty() { has_no_car(stock) }
-  claim takes_closest_first(result, stock)
+  claim if result.is_empty() { has_no_car(stock, same) }
+  claim takes_closest_first(result, stock, same)
 
-  pairing = axle.pair_up(stock, Same {})
-  joined = join_by_size(pairing.axles)
-  split = split_each(joined.lone_axles, pairing.unpaired)
-  proof no_car_is_missed(stock, pairing, joined, split)
+  pairing = axle.pair_up(stock, same)
+  joined = join_by_kind(pairing.axles, same)
+  split = split_each(joined.lone_axles, pairing.unpaired, same)
+  proof no_car_is_missed(stock, same, pairing, joined, split)
 
   var cars = joined.cars + split
   spec unsorted = cars
   cars.sort_by(car => car.gaps())
-  proof closest_come_first(unsorted, cars, stock)
+  proof closest_come_first(unsorted, cars, stock, same)
   cars
 }
 
 // If four tires could make a car, and none of them is on the first `taken` cars, then there's a
 // next car, and it has a pair that's at least as close in wear as theirs.
-spec fn takes_closest_first(cars: [Car], stock: [Tire]) -> Bool {
+spec fn takes_closest_first(cars: [Car], stock: [Tire], same: Same) -> Bool {
   every taken in 0..=cars.size {
     every a in stock {
       every b in stock {
         every c in stock {
           every d in stock {
-            if could_be_car(a, b, c, d)
+            if could_propose(a, b, c, d, same)
                 and every i in 0..taken { not cars[i].uses_any(a, b, c, d) } {
               taken < cars.size and cars[taken].gaps().0 <= axle.tread_gap(a, b)
             }
@@ -79,14 +101,18 @@ spec fn Car.uses_any(self, a: Tire, b: Tire, c: Tire, d: Tire) -> Bool {
   @uses(a) + @uses(b) + @uses(c) + @uses(d) > 0
 }
 
-spec fn has_no_car(stock: [Tire]) -> Bool {
+spec fn has_no_car(stock: [Tire], same: Same) -> Bool {
   every a in stock {
     every b in stock {
       every c in stock {
-        every d in stock { not could_be_car(a, b, c, d) }
+        every d in stock { not could_propose(a, b, c, d, same) }
       }
     }
   }
+}
+
+spec fn could_propose(a: Tire, b: Tire, c: Tire, d: Tire, same: Same) -> Bool {
+  could_be_car(a, b, c, d) and same.allows(a, b) and same.allows(c, d) and same.allows(a, c)
 }
 
 spec fn could_be_car(a: Tire, b: Tire, c: Tire, d: Tire) -> Bool {
@@ -123,15 +149,19 @@ pub fn is_good_set(tires: [Tire]) -> Bool {
 
 data Joined { cars: List<Car>, lone_axles: List<Axle> }
 
-fn join_by_size(axles: [Axle]) -> Joined {
+fn join_by_kind(axles: [Axle], same: Same) -> Joined {
   claim every one: Tire {
     result.cars.sum(car => car.uses(one)) + result.lone_axles.sum(pair => pair.uses(one))
       == axles.sum(pair => pair.uses(one))
   }
 
-  claim result.lone_axles.all_distinct(pair => pair.left.size)
+  claim result.lone_axles.all_distinct(pair => kind_of(pair.left, same))
   claim result.has_each(axles)
-  claim if is_closest_first(axles) { are_wider(result.lone_axles, result.cars) }
+  claim if are_unmixed(axles, same) {
+    are_unmixed(result.lone_axles, same) and every car in result.cars { car.is_one_kind(same) }
+  }
+
+  claim if is_closest_first(axles) { are_wider(result.lone_axles, result.cars, same) }
 
   var cars = List<Car>(), lone_axles = List<Axle>()
   for done, next in axles {
@@ -147,7 +177,7 @@ fn join_by_size(axles: [Axle]) -> Joined {
       }
     }
 
-    if lone_axles.find_where(other => other.left.size == next.left.size) is some(at) {
+    if lone_axles.find_where(other => are_one_kind(other.left, next.left, same)) is some(at) {
       cars.push(car_of(lone_axles.remove(at), next))
     } else {
       lone_axles.push(next)
@@ -157,27 +187,32 @@ fn join_by_size(axles: [Axle]) -> Joined {
   Joined { cars, lone_axles }
 }
 
-// A size's last axle may still make a car, if each of its tires can pair with a spare one. With
+// A kind's last axle may still make a car, if each of its tires can pair with a spare one. With
 // treads of 7, 5, 5 and 3 mm the closest pair is the two 5s, but the only car is 7 and 5, 5 and 3.
-fn split_each(lone_axles: [Axle], unpaired: [Tire]) -> List<Car> {
+fn split_each(lone_axles: [Axle], unpaired: [Tire], same: Same) -> List<Car> {
   claim every one: Tire {
     result.sum(car => car.uses(one))
       <= lone_axles.sum(pair => pair.uses(one)) + unpaired.count_of(one)
   }
 
-  claim if lone_axles.all_distinct(pair => pair.left.size) {
-    every lone in lone_axles { is_split_closest(lone, unpaired, result) }
+  claim if lone_axles.all_distinct(pair => kind_of(pair.left, same)) {
+    every lone in lone_axles { is_split_closest(lone, unpaired, result, same) }
+  }
+
+  claim if are_unmixed(lone_axles, same) {
+    every car in result { car.is_one_kind(same) }
   }
 
   var cars = List<Car>(), spares = copy unpaired
   for done, lone in lone_axles {
-    // Only an axle of its own size takes a spare.
+    // Only an axle of its own kind takes a spare.
     invariant every one in unpaired {
-      spares.has(one) or any i in 0..done { lone_axles[i].left.size == one.size }
+      spares.has(one)
+        or any i in 0..done { kind_of(lone_axles[i].left, same) == kind_of(one, same) }
     }
 
-    invariant if lone_axles.all_distinct(pair => pair.left.size) {
-      every i in 0..done { is_split_closest(lone_axles[i], unpaired, cars) }
+    invariant if lone_axles.all_distinct(pair => kind_of(pair.left, same)) {
+      every i in 0..done { is_split_closest(lone_axles[i], unpaired, cars, same) }
     }
 
     invariant every one: Tire {
@@ -185,7 +220,7 @@ fn split_each(lone_axles: [Axle], unpaired: [Tire]) -> List<Car> {
         <= lone_axles[..done].sum(pair => pair.uses(one)) + unpaired.count_of(one)
     }
 
-    (for_left, for_right) = closest_spares(lone, spares) else continue
+    (for_left, for_right) = closest_spares(lone, spares, same) else continue
     cars.push(car_of(Axle(lone.left, spares[for_left]), Axle(lone.right, spares[for_right])))
     _ = spares.remove(max(for_left, for_right))
     _ = spares.remove(min(for_left, for_right))
@@ -195,11 +230,11 @@ fn split_each(lone_axles: [Axle], unpaired: [Tire]) -> List<Car> {
 }
 
 // Returns the positions of a spare for the axle's left tire, and of another for its right one.
-fn closest_spares(lone: Axle, spares: [Tire]) -> (Size, Size)? {
-  claim if result is some((i, j)) { fits(lone, spares, i, j) }
+fn closest_spares(lone: Axle, spares: [Tire], same: Same) -> (Size, Size)? {
+  claim if result is some((i, j)) { fits(lone, spares, i, j, same) }
   claim every x in spares {
     every y in spares {
-      if can_split(lone, x, y) {
+      if can_split(lone, x, y, same) {
         result is some((i, j)) and split_gap(lone, spares[i], spares[j]) <= split_gap(lone, x, y)
       }
     }
@@ -207,21 +242,21 @@ fn closest_spares(lone: Axle, spares: [Tire]) -> (Size, Size)? {
 
   var choices = List<(Size, Size)>()
   for i, for_left in spares {
-    invariant every (x, y) in choices { fits(lone, spares, x, y) }
+    invariant every (x, y) in choices { fits(lone, spares, x, y, same) }
 
-    if not can_share_axle(lone.left, for_left) { continue }
+    if not can_pair(lone.left, for_left, same) { continue }
     for j, for_right in spares {
       invariant every x in 0..i {
         every y in 0..spares.size {
-          if fits(lone, spares, x, y) { choices.has((x, y)) }
+          if fits(lone, spares, x, y, same) { choices.has((x, y)) }
         }
       }
 
       invariant every y in 0..j {
-        if fits(lone, spares, i, y) { choices.has((i, y)) }
+        if fits(lone, spares, i, y, same) { choices.has((i, y)) }
       }
 
-      if i != j and can_share_axle(lone.right, for_right) { choices.push((i, j)) }
+      if i != j and can_pair(lone.right, for_right, same) { choices.push((i, j)) }
     }
   }
 

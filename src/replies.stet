@@ -63,7 +63,7 @@ pub data CarProposal is Json { sets: List<CarView> }
 
 pub fn car_proposal(stock: [Tire], limit: SetCount?) -> CarProposal {
   // It has just the cars that were matched, in their order, up to the limit.
-  spec matched = car.match_cars(stock)
+  spec matched = car.match_cars(stock, Same {})
   claim result.sets.size == if limit is some(most) { min(most, matched.size) } else { matched.size }
   claim every i, set in result.sets {
     set.front.shows(matched[i].front) and set.rear.shows(matched[i].rear)
@@ -72,7 +72,7 @@ pub fn car_proposal(stock: [Tire], limit: SetCount?) -> CarProposal {
   claim every set in result.sets { set.front.is_sound() and set.rear.is_sound() }
   claim is_drawn_from(result.tires(), stock)
 
-  cars = car.match_cars(stock)
+  cars = car.match_cars(stock, Same {})
   proposal = CarProposal { sets: cars.first_items(limit else cars.size).map(car_view) }
   prove every one: Tire { proposal.tires().count_of(one) <= stock.count_of(one) } by {
     car_tires_add_up(proposal.sets, cars, one)
