@@ -242,6 +242,7 @@ test "tires that were saved earlier are free, and held ones don't count toward t
     dealer = logged_in("dealer")
     expect held_ids(dealer) == []
     expect dealer.get("/proposals/axles?limit=1").status() == 422
+    expect dealer.get("/proposals/axles?limit=1&same=brand").status() == 422
     _ = hold(dealer, [1])
     expect axle_ids(dealer.get("/proposals/axles?limit=1")) == [(2, 3)]
     expect car_ids(dealer.get("/proposals/cars?limit=1")) == [((4, 5), (2, 3))]

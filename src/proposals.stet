@@ -7,6 +7,7 @@ import server/verbs { Verbs }
 import ./access { Searcher }
 import ./query
 import ./replies { AxleProposal, CarProposal, SetCount }
+import ./same { Same }
 import ./search
 import ./tire { Tire }
 
@@ -21,8 +22,8 @@ pub fn add_routes(edit router: http.Router<Text>) {
 // The work grows with the square of this. A dealer has some hundreds.
 const max_candidates = 10_000
 
-data Wanted is http.Query { filter: Text = "", limit: SetCount? = none }
-Wanted is query.Names { names = ["filter", "limit"] }
+data Wanted is http.Query { filter: Text = "", same: Same = Same {}, limit: SetCount? = none }
+Wanted is query.Names { names = ["filter", "same", "limit"] }
 
 fn propose_axles(
   searcher: Searcher,
@@ -34,14 +35,14 @@ fn propose_axles(
     any candidates(by, filter) returned stock {
       identical(by, searcher)
         and filter == wanted.filter
-        and result == replies.axle_proposal(stock, wanted.limit)
+        and result == replies.axle_proposal(stock, wanted.same, wanted.limit)
     }
   }
 
   claim if succeeds { may_offer(searcher, result.tires()) }
 
   stock = candidates(searcher, wanted.filter)
-  proposal = request.compute(() => replies.axle_proposal(stock, wanted.limit))
+  proposal = request.compute(() => replies.axle_proposal(stock, wanted.same, wanted.limit))
   prove replies.is_drawn_from(proposal.tires(), stock)  // This saves the proof a long search.
   proposal
 }
@@ -56,14 +57,14 @@ fn propose_cars(
     any candidates(by, filter) returned stock {
       identical(by, searcher)
         and filter == wanted.filter
-        and result == replies.car_proposal(stock, wanted.limit)
+        and result == replies.car_proposal(stock, wanted.same, wanted.limit)
     }
   }
 
   claim if succeeds { may_offer(searcher, result.tires()) }
 
   stock = candidates(searcher, wanted.filter)
-  proposal = request.compute(() => replies.car_proposal(stock, wanted.limit))
+  proposal = request.compute(() => replies.car_proposal(stock, wanted.same, wanted.limit))
   prove replies.is_drawn_from(proposal.tires(), stock)  // This saves the proof a long search.
   proposal
 }

@@ -1,5 +1,8 @@
-import server/scenarios { TestClient, anonymous }
-import ./shop { NewTire, axle_ids, car_ids, logged_in, propose, stock_tire, with_server }
+import server/scenarios { Reply, TestClient, anonymous }
+import ./shop {
+  NewTire, axle_ids, car_ids, hire, hold, logged_in, mark, partner_of, propose, stock_tire,
+  with_server,
+}
 
 with scenarios
 
@@ -80,5 +83,126 @@ test "a proposal needs a caller, and a filter and a limit that make sense" {
       expect dealer.get("/proposals/{kind}?limit=0").status() == 400
       expect dealer.get("/proposals/{kind}?limit={Int.max_value()}").status() == 200
     }
+  })
+}
+
+// ## One brand or one load index
+
+fn tire_of(size: Str, brand: Str, tread_mm: shop.Hundredths, load_index: Int) -> NewTire {
+  NewTire { size, brand, tread_mm, load_index }
+}
+
+// The ids of the ticket's axles.
+const ab = (1, 2)
+const cd = (3, 4)
+const ef = (5, 6)
+const gh = (7, 8)
+const jk = (9, 10)
+
+test "the ticket's seven cases for `same`, in order" {
+  with_server(() => {
+    dealer = dealer_with([
+      tire_of("225/45R17", "Michelin", 8.0, 94),
+      tire_of("225/45R17", "MICHELIN", 8.0, 94),
+      tire_of("225/45R17", "Michelin", 7.0, 94),
+      tire_of("225/45R17", "Michelin", 6.9, 91),
+      tire_of("205/55R16", "Nokian", 4.0, 91),
+      tire_of("205/55R16", "Pirelli", 3.8, 91),
+      tire_of("195/65R15", "Nokian", 6.0, 91),
+      tire_of("195/65R15", "Nokian", 5.7, 91),
+      tire_of("195/65R15", "Pirelli", 3.0, 91),
+      tire_of("195/65R15", "Pirelli", 2.6, 91),
+    ])
+
+    for id in 1..=10 {
+      if id != cd.0 { _ = mark(dealer, id) }
+    }
+
+    (clerk, north) = (hire(dealer, "clerk"), partner_of(dealer))
+
+    // 1
+    expect axle_ids(clerk.get("/proposals/axles")) == [ab, cd, ef, gh, jk]
+    expect car_ids(clerk.get("/proposals/cars")) == [(cd, ab), (jk, gh)]
+    for kind in ["axles", "cars"] {
+      expect propose(clerk, kind, same: "").body == clerk.get("/proposals/{kind}").body
+    }
+
+    // 2
+    by_brand = propose(clerk, "axles", same: "brand")
+    expect axle_ids(by_brand) == [ab, cd, gh, jk]
+    expect by_brand.text_at("sets.0.tires.1.brand") == "MICHELIN"
+    expect car_ids(propose(clerk, "cars", same: "brand")) == [(cd, ab)]
+
+    // 3
+    expect axle_ids(propose(clerk, "axles", same: "load_index")) == [ab, ef, gh, jk]
+    expect car_ids(propose(clerk, "cars", same: "load_index")) == [(jk, gh)]
+
+    // 4
+    for both in ["brand,load_index", "load_index,brand"] {
+      expect axle_ids(clerk.get("/proposals/axles?same={both}")) == [ab, gh, jk]
+      cars = propose(clerk, "cars", same: both)
+      expect cars.status() == 200 and cars.body == `{"sets":[]}`
+    }
+
+    // 5
+    expect axle_ids(clerk.get("/proposals/axles?same=brand&limit=2")) == [ab, cd]
+    expect axle_ids(propose(clerk, "axles", "tread_mm < 6.5", same: "brand")) == [gh, jk]
+    expect axle_ids(propose(north, "axles", same: "brand")) == [ab, gh, jk]
+    expect car_ids(propose(north, "cars", same: "brand")).is_empty()
+
+    // 6
+    for kind in ["axles", "cars"] {
+      for value in ["rack", "size", "Brand", "brand,", "brand,brand", "brand, load_index"] {
+        expect_same_refused(propose(clerk, kind, same: value))
+      }
+
+      expect_same_refused(clerk.get("/proposals/{kind}?same=brand&same=load_index"))
+    }
+
+    for path in ["/tires", "/holds"] { expect_same_refused(clerk.get("{path}?same=brand")) }
+
+    // 7
+    expect hold(north, [ef.0, ef.1]).status() == 201
+    expect hold(clerk, [ab.0, ab.1]).status() == 201
+    expect axle_ids(propose(clerk, "axles", same: "brand")) == [cd, gh, jk]
+    expect car_ids(propose(clerk, "cars", same: "brand")).is_empty()
+  })
+}
+
+fn expect_same_refused(reply: Reply) {
+  expect reply.status() == 400 and reply.text_at("error").contains("same")
+}
+
+test "`same` takes nothing but its exact values, and only once" {
+  with_server(() => {
+    dealer = logged_in("dealer")
+    values: List<Text> = [
+      ",", ",brand", "brand,,load_index", "brand,load_index,", "brand,load_index,brand", "+", "%20",
+      "+brand", "brand%20", "brand%0A", "brand%00", "%FF", "LOAD_INDEX", "brand;load_index", "null",
+      "brand&same=brand", "brand&same=", "&same=brand", "&same=",
+    ]
+
+    for client in [dealer, partner_of(dealer)] {
+      for kind in ["axles", "cars"] {
+        for value in values {
+          expect_same_refused(client.get("/proposals/{kind}?same={value}"))
+        }
+      }
+    }
+  })
+}
+
+test "a set of one kind is found even if the plain proposal has only mixed ones" {
+  same = each("brand", "load_index", "brand,load_index")
+  with_server(() => {
+    treads: List<shop.Hundredths> = [8, 7.5, 6, 5.9]
+    dealer = dealer_with(treads.flat_map(tread_mm => {
+      [NewTire { tread_mm }, NewTire { tread_mm, brand: "Falken", load_index: 91 }]
+    }))
+
+    expect axle_ids(propose(dealer, "axles")) == [(1, 2), (3, 4), (5, 6), (7, 8)]
+    expect axle_ids(propose(dealer, "axles", same: same)) == [(5, 7), (6, 8), (1, 3), (2, 4)]
+    expect car_ids(propose(dealer, "cars", same: same)) == [((5, 7), (1, 3)), ((6, 8), (2, 4))]
+    expect car_ids(dealer.get("/proposals/cars?same={same}&limit=1")) == [((5, 7), (1, 3))]
   })
 }

@@ -15,20 +15,21 @@ pub data AxleView is Json { tread_gap_mm: Millimetres, tires: List<Tire> }
 pub data AxleProposal is Json { sets: List<AxleView> }
 
 // With no limit, a proposal has every set that was found.
-pub fn axle_proposal(stock: [Tire], limit: SetCount?) -> AxleProposal {
+pub fn axle_proposal(stock: [Tire], same: Same, limit: SetCount?) -> AxleProposal {
   // It has just the axles that pairing gives, in their order, up to the limit.
-  spec paired = axle.pair_up(stock, Same {}).axles
+  spec paired = axle.pair_up(stock, same).axles
   claim result.sets.size == if limit is some(most) { min(most, paired.size) } else { paired.size }
   claim every i, set in result.sets { set.shows(paired[i]) }
 
   claim every set in result.sets { set.is_sound() }
+  claim every set in result.sets { same.holds_for(set.tires) }
   claim every i in 1..result.sets.size {
     result.sets[i - 1].tread_gap_mm <= result.sets[i].tread_gap_mm
   }
 
   claim is_drawn_from(result.tires(), stock)
 
-  axles = axle.pair_up(stock, Same {}).axles
+  axles = axle.pair_up(stock, same).axles
   proposal = AxleProposal { sets: axles.first_items(limit else axles.size).map(axle_view) }
   prove every one: Tire { proposal.tires().count_of(one) <= stock.count_of(one) } by {
     axle_tires_add_up(proposal.sets, axles, one)
@@ -61,18 +62,19 @@ pub spec fn AxleProposal.tires(self) -> [Tire] { @sets.flat_map(set => set.tires
 pub data CarView is Json { front: AxleView, rear: AxleView }
 pub data CarProposal is Json { sets: List<CarView> }
 
-pub fn car_proposal(stock: [Tire], limit: SetCount?) -> CarProposal {
+pub fn car_proposal(stock: [Tire], same: Same, limit: SetCount?) -> CarProposal {
   // It has just the cars that were matched, in their order, up to the limit.
-  spec matched = car.match_cars(stock, Same {})
+  spec matched = car.match_cars(stock, same)
   claim result.sets.size == if limit is some(most) { min(most, matched.size) } else { matched.size }
   claim every i, set in result.sets {
     set.front.shows(matched[i].front) and set.rear.shows(matched[i].rear)
   }
 
   claim every set in result.sets { set.front.is_sound() and set.rear.is_sound() }
+  claim every set in result.sets { same.holds_for(set.front.tires + set.rear.tires) }
   claim is_drawn_from(result.tires(), stock)
 
-  cars = car.match_cars(stock, Same {})
+  cars = car.match_cars(stock, same)
   proposal = CarProposal { sets: cars.first_items(limit else cars.size).map(car_view) }
   prove every one: Tire { proposal.tires().count_of(one) <= stock.count_of(one) } by {
     car_tires_add_up(proposal.sets, cars, one)

@@ -179,13 +179,13 @@ fn names_taken_by(path: Str) -> List<Text> {
   match path {
     "/tires" => ["filter", "sort", "limit", "after"]
     "/holds" => ["limit", "after"]
-    else => ["filter", "limit"]
+    else => ["filter", "same", "limit"]
   }
 }
 
 // Each name that a route takes, near misses of those, and each field of a tire.
 fn likely_names() -> List<Text> {
-  near = names_taken_by("/tires").flat_map(name => {
+  near = (names_taken_by("/tires") + ["same"]).flat_map(name => {
     [copy name, name.upper_ascii(), "{name}s", "{name} ", "{name}[]", "?{name}", "amp;{name}"]
   })
 

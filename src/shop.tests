@@ -81,8 +81,9 @@ pub fn found_ids(page: Reply) -> List<Int> {
 }
 
 // `kind` is "axles" or "cars".
-pub fn propose(client: TestClient, kind: Str, filter: Str = "") -> Reply {
-  client.get("/proposals/{kind}?filter={filter.percent_encode()}")
+pub fn propose(client: TestClient, kind: Str, filter: Str = "", same: Str? = none) -> Reply {
+  also = if same is some(fields) { "&same={fields.percent_encode()}" } else { "" }
+  client.get("/proposals/{kind}?filter={filter.percent_encode()}{also}")
 }
 
 pub fn axle_ids(proposal: Reply) -> List<(Int, Int)> {
