@@ -12,7 +12,7 @@ import ./search
 import ./tire { Tire }
 
 pub fn add_routes(edit router: http.Router<Text>) {
-  // Pairing a very large stock takes a second or two, and gives way to other requests.
+  // Pairing a very large stock takes a few seconds, and gives way to other requests.
   router.with(http.Options { ..access.open_to_partners, slow: :cut }, group => {
     group.read("GET /proposals/axles", propose_axles)
     group.read("GET /proposals/cars", propose_cars)

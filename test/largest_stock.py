@@ -41,15 +41,16 @@ def wait_for(server):
     raise AssertionError("the server didn't start")
 
 
-def add_tires(token, load_index, size_of):
+def add_tires(token, load_index, fields_of):
     def add(i):
         tire = {
-            "size": size_of(i),
+            "size": "225/45R17",
             "brand": "🛞" * 100,
             "rack": "🛞" * 100,
             "load_index": load_index,
             "tread_mm": i * 37 % 91 / 10,
             "date_code": f"{i * 7 % 53 + 1:02}{i % 25:02}",
+            **fields_of(i),
         }
         call(token, "POST", "/tires", tire, status=201)
 
@@ -57,11 +58,11 @@ def add_tires(token, load_index, size_of):
         list(pool.map(add, range(MOST)))
 
 
-def propose(token, kind, load_index):
+def propose(token, kind, load_index, same=""):
     began = time.monotonic()
-    path = f"/proposals/{kind}?filter={quote(f'load_index = {load_index}')}"
+    path = f"/proposals/{kind}?filter={quote(f'load_index = {load_index}')}" + (same and f"&same={same}")
     sets = call(token, "GET", path)["sets"]
-    print(f"{len(sets)} {kind} in {time.monotonic() - began:.2f} s")
+    print(f"{len(sets)} {kind} with same={same} in {time.monotonic() - began:.2f} s")
 
     axles = sets if kind == "axles" else [car[end] for car in sets for end in ("front", "rear")]
     ids = [tire["id"] for axle in axles for tire in axle["tires"]]
@@ -72,6 +73,10 @@ def propose(token, kind, load_index):
         assert round(abs(a["tread_mm"] - b["tread_mm"]), 1) == axle["tread_gap_mm"] <= 2
         older, newer = sorted((int(t["date_code"][2:]), int(t["date_code"][:2])) for t in (a, b))
         assert newer <= (older[0] + 1, older[1])
+    if "brand" in same:
+        for one in sets:
+            ends = [one] if kind == "axles" else one.values()
+            assert len({tire["brand"].lower() for axle in ends for tire in axle["tires"]}) == 1
     return len(ids)
 
 
@@ -79,12 +84,13 @@ def check():
     token = call(None, "POST", "/login", {"name": "dealer", "password": PASSWORD})["token"]
 
     # With one size nearly every tire is paired, which makes the largest reply.
-    add_tires(token, 91, lambda i: "225/45R17")
+    add_tires(token, 91, lambda i: {})
     assert propose(token, "axles", 91) > 9_900
     assert propose(token, "cars", 91) > 9_900
+    assert propose(token, "cars", 91, "brand,load_index") > 9_900
 
     # With a size for each, no tire is ever paired, which makes the longest search.
-    add_tires(token, 94, lambda i: f"{i:029}R17")
+    add_tires(token, 94, lambda i: {"size": f"{i:029}R17"})
     with ThreadPoolExecutor(4) as pool:
         assert list(pool.map(lambda kind: propose(token, kind, 94), ["axles", "cars"] * 2)) == [0] * 4
 
@@ -128,6 +134,16 @@ def check():
     print(f"{len(holds)} holds listed in {time.monotonic() - began:.2f} s")
     assert len({tire["id"] for hold in holds for tire in hold["tires"]}) == 4 * len(holds) == 4 * len(cars)
     assert call(token, "POST", f"/holds/{holds[-1]['id']}/sell") == holds[-1]
+
+    # These differ only at the end of a long brand, so every two have their brands compared in full.
+    # The last four are one brand.
+    def nearly_alike(i):
+        ending = f"{i:04}" if i < MOST - 4 else ["last", "LAST"][i % 2]
+        return {"brand": "🛞" * 96 + ending, "tread_mm": 5, "date_code": "2324"}
+
+    add_tires(token, 97, nearly_alike)
+    with ThreadPoolExecutor(2) as pool:
+        assert list(pool.map(lambda kind: propose(token, kind, 97, "brand"), ["axles", "cars"])) == [4, 4]
 
 
 settings = {**os.environ, "DEALER_NAME": "dealer", "DEALER_PASSWORD": PASSWORD}
