@@ -150,6 +150,7 @@ pub fn is_good_set(tires: [Tire]) -> Bool {
 data Joined { cars: List<Car>, lone_axles: List<Axle> }
 
 fn join_by_kind(axles: [Axle], same: Same) -> Joined {
+  proved require are_unmixed(axles, same)
   claim every one: Tire {
     result.cars.sum(car => car.uses(one)) + result.lone_axles.sum(pair => pair.uses(one))
       == axles.sum(pair => pair.uses(one))
@@ -157,10 +158,8 @@ fn join_by_kind(axles: [Axle], same: Same) -> Joined {
 
   claim result.lone_axles.all_distinct(pair => kind_of(pair.left, same))
   claim result.has_each(axles)
-  claim if are_unmixed(axles, same) {
-    are_unmixed(result.lone_axles, same) and every car in result.cars { car.is_one_kind(same) }
-  }
-
+  claim are_unmixed(result.lone_axles, same)
+  claim every car in result.cars { car.is_one_kind(same) }
   claim if is_closest_first(axles) { are_wider(result.lone_axles, result.cars, same) }
 
   var cars = List<Car>(), lone_axles = List<Axle>()
@@ -190,6 +189,7 @@ fn join_by_kind(axles: [Axle], same: Same) -> Joined {
 // A kind's last axle may still make a car, if each of its tires can pair with a spare one. With
 // treads of 7, 5, 5 and 3 mm the closest pair is the two 5s, but the only car is 7 and 5, 5 and 3.
 fn split_each(lone_axles: [Axle], unpaired: [Tire], same: Same) -> List<Car> {
+  proved require are_unmixed(lone_axles, same)
   claim every one: Tire {
     result.sum(car => car.uses(one))
       <= lone_axles.sum(pair => pair.uses(one)) + unpaired.count_of(one)
@@ -199,9 +199,7 @@ fn split_each(lone_axles: [Axle], unpaired: [Tire], same: Same) -> List<Car> {
     every lone in lone_axles { is_split_closest(lone, unpaired, result, same) }
   }
 
-  claim if are_unmixed(lone_axles, same) {
-    every car in result { car.is_one_kind(same) }
-  }
+  claim every car in result { car.is_one_kind(same) }
 
   var cars = List<Car>(), spares = copy unpaired
   for done, lone in lone_axles {
