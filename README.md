@@ -29,7 +29,11 @@ Log in, add two tires, and ask for an axle:
       "load_index": 94, "date_code": "4823", "rack": "B4"}'
     as_dealer -G $URL/proposals/axles --data-urlencode 'filter=size = "225/45R17" and tread_mm >= 5'
 
-Offer one of them to partners, and give a shop a key. The key is only shown once.
+Ask for axles whose tires are of one brand and one load index, whichever those are:
+
+    as_dealer "$URL/proposals/axles?same=brand,load_index"
+
+Offer one of the tires to partners, and give a shop a key. The key is only shown once.
 
     as_dealer -X PUT $URL/tires/1/for-partners --json '{"for_partners": true}'
     as_dealer $URL/partners --json '{"name": "North Garage"}'
@@ -69,7 +73,7 @@ The dealer may do all that staff may, and staff all that partners may.
 | | `GET /healthz` | |
 | Partners | `GET /tires` | `?filter=`, `sort=` (as in `size,-tread_mm`), `limit=` (up to 500), and `after=` (the last page's `next`) |
 | | `GET /tires/:id` | |
-| | `GET /proposals/axles`, `GET /proposals/cars` | `?filter=`, and `limit=` for only the first sets |
+| | `GET /proposals/axles`, `GET /proposals/cars` | `?filter=`, `same=`, and `limit=` for only the first sets |
 | | `POST /holds` | `tires`, and optionally `note` and `seconds` |
 | | `GET /holds` | `?limit=` (up to 500) and `after=` |
 | | `GET /holds/:id`, and `DELETE /holds/:id` to release it | |
@@ -87,6 +91,12 @@ A proposal is `{"sets": […]}`. An axle is `{"tread_gap_mm": 0.7, "tires": [tir
 `{"front": axle, "rear": axle}`. Send an `Idempotency-Key` header with a new tire or hold, so that a
 retry can't add it twice. A retry gets the first reply, or 409 `already_done` once that tire is gone
 or that hold has ended. A sale's retry gets that 409 too, so the racks aren't shown again.
+
+With `same=brand`, `same=load_index` or `same=brand,load_index`, in either order, no proposed set mixes
+those. For a car that means all four tires, though different sets may differ. A brand ignores the case
+of A to Z. Each tire is then paired with its own kind, so the reply may have sets that the plain
+proposal doesn't. An empty `same` changes nothing, and any other value gets 400. A mixed set can still
+be held.
 
 On `GET /tires`, `GET /holds` and both proposals, a name in the query that the route doesn't take gets
 400, and the error gives that name.
@@ -132,18 +142,21 @@ No proof can see what SQL does. So the proofs start at the tires that a search r
 the value that a route replies with.
 
 ### Proved
-Of the pairing, for any list of tires:
+Of the pairing, for any list of tires and any `same`:
 - Two tires on an axle share a size, have treads within 2 mm, and have date codes within a year.
 - A car's four tires share a size, and its most worn tire is at the front.
 - Sets hold only tires from that list. If its ids all differ, no id is in a reply twice.
 - Axles come in order of their tread gap, and cars in order of their closer axle's.
-- If two tires could share an axle, one of them is on a proposed axle that's at least as close in wear.
+- If two tires could share an axle that `same` allows, one of them is on a proposed axle that's at
+  least as close in wear.
 - Each car has a pair as close in wear as any car could have among the tires left, and those left at
-  the end make no car.
+  the end make no car. Only the cars that `same` allows count.
 
 Of a proposal's reply:
 - It's made from one search, as that caller and with their filter. It has just the sets that pairing
-  gives for those tires, in their order, or the first `limit` of them.
+  gives for those tires and their `same`, in their order, or the first `limit` of them.
+- If `same` asks for one brand or one load index, no axle or car in it mixes them. Reading `same` from
+  the query is only tested.
 - Each `tread_gap_mm` is the true difference between its two tires' treads.
 
 Of the rest:
@@ -191,6 +204,8 @@ These run on a real Postgres:
 - Generated sequences of starts each leave one dealer. So do two copies that start at once, and one
   that's killed as it starts.
 - A car's second pair is the closest one left that could go with its first.
+- Without `same`, brands and load indexes play no part in pairing. With it, each brand or load index
+  gets the sets that it would if it were the whole stock.
 - Which of equally close pairs comes first, reading sizes, and reading and writing JSON.
 - A new or a corrected size ends with its rim, and a brand or a rack loses the spaces at its ends.
   Tires from before those rules are still found, and can be corrected.
