@@ -61,7 +61,12 @@ pub spec fn Axle.uses(self, one: Tire) -> Int {
 
 // ## Pairing
 
-pub fn can_pair(a: Tire, b: Tire, same: Same) -> Bool { can_share_axle(a, b) and same.allows(a, b) }
+pub fn can_pair(a: Tire, b: Tire, same: Same) -> Bool {
+  // The claims that no set is missed rest on this, so it mustn't refuse too much.
+  claim result == (can_share_axle(a, b) and same.holds_for([a, b]))
+
+  can_share_axle(a, b) and same.allows(a, b)
+}
 
 pub data Pairing { axles: List<Axle>, unpaired: List<Tire> }
 
