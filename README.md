@@ -139,49 +139,54 @@ are free.
 ## What's proved, and what's tested
 
 No proof can see what SQL does. So the proofs start at the tires that a search returns, and end at
-the value that a route replies with.
+the value that a route replies with. Reading a request, finding the tires that pass its filter, and
+saving a change are only tested. So is the rule that every proposed tire passes the filter.
 
 ### Proved
 Of the pairing, for any list of tires and any `same`:
 - Two tires on an axle share a size, have treads within 2 mm, and have date codes within a year.
 - A car's four tires share a size, and its most worn tire is at the front.
-- Sets hold only tires from that list. If its ids all differ, no id is in a reply twice.
-- Axles come in order of their tread gap, and cars in order of their closer axle's.
+- Sets have only tires from that list, and use none of them twice.
+- The axle with the smallest tread gap comes first, and so on. A car ranks by the closer of its axles.
 - If two tires could share an axle that `same` allows, one of them is on a proposed axle that's at
   least as close in wear.
-- Each car has a pair as close in wear as any car could have among the tires left, and those left at
-  the end make no car. Only the cars that `same` allows count.
+- Each car ranks as high as any that the tires not yet used could make, and the tires left at the end
+  make no car. Only the cars that `same` allows count.
+
+So if those tires could make a set, pairing finds one. It may not find as many as they could make.
 
 Of a proposal's reply:
-- It's made from one search, as that caller and with their filter. It has just the sets that pairing
-  gives for those tires and their `same`, in their order, or the first `limit` of them.
-- If `same` asks for one brand or one load index, no axle or car in it mixes them. Reading `same` from
-  the query is only tested.
+- Its tires come from one search, which is given the caller and their filter.
+- It has just the sets that pairing makes of those tires, in order, or the first `limit` of them.
+- If `same` asks for one brand or one load index, no axle or car in it mixes them.
 - Each `tread_gap_mm` is the true difference between its two tires' treads.
 
 Of the rest:
-- A hold is only placed if the tires that were found for its ids, as that caller, are a single tire, a
-  good axle or a good car. The check of a set passes every one of those. Saving them is only tested.
+- A hold is only placed on a single tire, a good axle or a good car, and the check for that accepts
+  every good set. Unlike a proposed car, a held one may have its most worn tire at the rear.
 - Only staff may call a route that writes, apart from logging in and out, changing a password, and
   placing or releasing a hold. This assumes that the server library works as it says.
-- The check that a caller is the dealer refuses anyone whose role is counter staff.
+- The check for the dealer refuses counter staff. That the routes for accounts, partners and keys make
+  that check is only tested.
 - A date code is read as its week and year, and reads back as it was written.
 
 ### Checked on every call
+These checks don't cover a retry, which gets a saved copy of the first reply. It's only tested that a
+retry gets 409 once its hold has ended, as when one of a shop's held tires is unmarked.
 - **A partner is only sent marked tires.** The SQL asks for just those, and then each tire that it
-  returns is checked, so a slip there gets 500 and shows nothing. It's proved that a search, a single
-  tire, both kinds of proposal and the function that builds holds' replies only have tires that passed
-  that check. The compiler keeps any other route from reading tires without it, even through a view,
-  unless that route is for staff.
-- **A proposal's search has no id twice, and no tire whose `held` is true.** With the proofs above, no
-  proposal has. Working out `held` is only tested.
+  returns is checked, so a slip there gets 500 and shows nothing. It's proved that no tire skips that
+  check in a search, a lookup by id, a proposal or the function that builds a hold's reply. The compiler
+  keeps a partner's routes from reading tires in another way, as long as src/access.stet is right.
+- **No proposal has a tire twice, or a held one.** The search's tires are checked for both, and it's
+  proved that a proposal has no others. Working out whether a tire is held is only tested.
 - **A shop is only sent its own holds.** The SQL asks for just those, and each is checked again. That a
   shop can't release another's is only tested.
 - **A tire is in one hold at most, and stays as it was promised.** The database refuses to put it in a
   second, to remove it, to change its size, brand, tread, load index or date code, or to unmark it
   while a shop has it.
-- **Counter staff can't change a mark.** Their statements get 403 if they would, or if they add a
-  marked tire. To get rows without that restriction, a route has to check for the dealer.
+- **Counter staff can't change a mark.** A write of theirs gets 403 if it would, or if it adds a marked
+  tire. Only a route that checks for the dealer can lift that. They can still correct all six fields of
+  a marked tire, and it stays marked.
 
 ### Only tested
 These run on a real Postgres:
@@ -206,7 +211,8 @@ These run on a real Postgres:
 - A car's second pair is the closest one left that could go with its first.
 - Without `same`, brands and load indexes play no part in pairing. With it, each brand or load index
   gets the sets that it would if it were the whole stock.
-- Which of equally close pairs comes first, reading sizes, and reading and writing JSON.
+- Which of equally close axles comes first. Of equally close cars, the deeper isn't always first.
+- Reading sizes, and reading and writing JSON.
 - A new or a corrected size ends with its rim, and a brand or a rack loses the spaces at its ends.
   Tires from before those rules are still found, and can be corrected.
 - No comparison of the longest values uses up a request's CPU time.
