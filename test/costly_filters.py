@@ -1,13 +1,17 @@
 #!/usr/bin/env python3
 """Times the built server on the costliest filters. A scene can't, since SQL takes none of its time."""
+import json
 import time
 from concurrent.futures import ThreadPoolExecutor
+from contextlib import ExitStack, closing
 from urllib.parse import quote_plus
 
-from served import PASSWORD, call, log_in, running
+from served import PASSWORD, begin, call, log_in, running
 
 STOCK = range(1, 601)
 TIRE = {"size": "225/45R17", "brand": "Nokian", "tread_mm": 6, "load_index": 94, "date_code": "2324", "rack": "A1"}
+MOST_TERMS = 490  # The limit is 500, and a proposal's own order counts toward it.
+A_FEW_SECONDS = 3
 
 
 def address(path, wanted):
@@ -37,6 +41,56 @@ def held_may_be_named_many_times():
     assert all(page.result() == first_page for page in pages)
 
 
+def conditions():
+    """Ways to test each field that a reply has, so this covers fields that are added later too."""
+    for field, value in call(clerk, "GET", "/tires/1").items():
+        written = json.dumps(value)
+        yield from [f"{field} = {written}", f"{field} < {written}", f"{field} in ({written})", f"{field} = null"]
+        if field != "date_code":
+            yield f"{field} = {field}"
+        if field in ("size", "brand", "rack"):
+            yield from [f"{field} contains rack", f"{field} like '%_x'"]
+
+
+def longest_filters(condition):
+    """Each has nearly the most terms. The ids keep Postgres from dropping the repeats."""
+    copies = MOST_TERMS // 2 if " in " in condition else MOST_TERMS  # An `in` may count twice.
+    yield " or ".join([condition] * copies + ["id = 0"])
+    yield " and ".join([f"not {condition}"] * copies)
+    yield " or ".join(f"({condition} and id > {i})" for i in range(copies // 2))
+    nested = condition
+    for depth in range(copies.bit_length() - 1):
+        nested = f"({nested} {['and', 'or'][depth % 2]} not {nested})"
+    yield nested
+
+
+def any_field_may_be_named_many_times():
+    for condition in conditions():
+        for wanted in longest_filters(condition):
+            call(north, "GET", address("/tires", wanted), within=A_FEW_SECONDS)
+            call(clerk, "GET", address("/proposals/cars", wanted), within=A_FEW_SECONDS)
+
+
+def a_shops_slow_filters_keep_nobody_else_waiting():
+    # Some filters are just slow. This pattern nearly matches these brands at every position.
+    for tire_id in STOCK[2:]:
+        call(clerk, "PATCH", f"/tires/{tire_id}", {"brand": "a" * 100})
+    slow = " or ".join([f"brand like '%{'a' * 35}b'"] * MOST_TERMS + ["id = 0"])
+    assert call(north, "GET", address("/tires", slow))["items"] == []
+
+    south = new_shop("South")
+    for tire_id, path in enumerate(["/tires", "/proposals/axles", "/proposals/cars"], 10):
+        with ExitStack() as flood:
+            for _ in range(100):
+                flood.enter_context(closing(begin(north, "GET", address(path, slow))))
+            time.sleep(1)
+            call(south, "GET", "/proposals/axles?limit=1", within=A_FEW_SECONDS)
+            call(clerk, "GET", "/tires?limit=1", within=A_FEW_SECONDS)
+            call(clerk, "GET", f"/tires/{tire_id}", within=A_FEW_SECONDS)
+            hold = call(clerk, "POST", "/holds", {"tires": [tire_id]}, within=A_FEW_SECONDS, status=201)
+            call(clerk, "POST", f"/holds/{hold['id']}/sell", within=A_FEW_SECONDS)
+
+
 with running():
     dealer = log_in("dealer")
     call(dealer, "POST", "/staff", {"name": "clerk", "password": PASSWORD}, status=201)
@@ -46,7 +100,11 @@ with running():
         call(dealer, "PUT", f"/tires/{tire_id}/for-partners", {"for_partners": True})
     call(clerk, "POST", "/holds", {"tires": [2]}, status=201)
 
-    for check in [held_may_be_named_many_times]:
+    for check in [
+        held_may_be_named_many_times,
+        any_field_may_be_named_many_times,
+        a_shops_slow_filters_keep_nobody_else_waiting,
+    ]:
         began = time.monotonic()
         check()
         print(f"{check.__name__}: {time.monotonic() - began:.2f} s")
