@@ -124,13 +124,14 @@ pub fn visible_tires(staff: Staff<Text>?) -> sql.Rows<TireRow> {
 // A whole tire, and the columns that a search compares by.
 pub data TireRow is sql.Row { tire: Tire, brand_key: Text, date_key: Int }
 
-// `held` isn't stored, since a hold expires with nobody doing anything.
+// `held` isn't stored, since a hold expires with nobody doing anything. It comes from a join,
+// because Postgres would plan and run a subquery again for each time that a filter names it.
 pub fn with_held(tires: sql.Writable<Tires, sql.Everyone>) -> sql.Rows<TireRow> {
   """
-    select tire.*, exists (
-      select 1 from {HeldTires.rows()} held join {Holds.whole().shared()} live on live.id = held.hold_id
-      where held.tire_id = tire.id) as held
-    from {tires}
+    select tire.*, held.tire_id is not null as held
+    from {tires} left join (
+      {HeldTires.rows()} held join {Holds.whole().shared()} live on live.id = held.hold_id
+    ) on held.tire_id = tire.id
     """
 }
 
