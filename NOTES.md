@@ -26,6 +26,8 @@ None.
 14. When I ask for the same brand or load index, no proposed set mixes them.
 15. Without `same`, a tire's brand and load index play no part in pairing, so every proposal is as it
     was before there was a `same`.
+16. On a stock of hundreds, no filter that's accepted keeps the counter waiting for more than a few
+    seconds.
 
 ## Other rules
 - Both limits include their ends: treads exactly 2.0 mm apart match, and so do 2323 and 2324.
@@ -72,7 +74,8 @@ None.
 - All partners see the same marked tires, with all their fields, including the rack. An unmarked
   tire gets 404. A partner may be able to tell that unmarked tires or other holds exist, as by gaps in
   the ids.
-- There's no limit on how much a partner asks.
+- There's no limit on how much a partner asks. But filters of over 200 bytes take turns. Each copy runs
+  three at once for a caller, six for all shops and six for all staff, and the rest wait.
 - A key belongs to its shop, and works until it's revoked or the shop is removed, even if the dealer
   changes their password or another account becomes the dealer.
 - `DEALER_NAME` ignores case, and `DEALER_PASSWORD` is only used when the name is new.

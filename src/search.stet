@@ -5,6 +5,7 @@ import server/db { Page, PageRequest, Tx }
 import server/db_query
 import server/http { Staff }
 import server/owned
+import server/slots
 import server/verbs { Verbs }
 import ./access { Searcher, TireRow }
 import ./query
@@ -61,13 +62,30 @@ pub fn find_page(
     every one in result.items { not one.held }
   }
 
-  page = matching(searcher, filter, sort, among).page<Tire>(wanted)
+  found = matching(searcher, filter, sort, among)
+  page = in_turn(searcher, filter, () => found.page<Tire>(wanted))
   for one in page.items { confirm_visible(searcher.staff, one) }
   if among == :free and page.items.any(one => one.held) {
     fail error.other("a search for free tires found a held one")
   }
 
   page
+}
+
+// In bytes. A filter of this size is always quick, and taking turns would only slow it.
+const max_short_filter = 200
+
+// A long filter can keep one of the 16 connections busy for seconds. So those leave some for other
+// work, and neither one caller nor all the shops can take every turn.
+fn in_turn(
+  searcher: Searcher,
+  filter: Str,
+  run: fn() -> Page<Tire> fails error.Error,
+) -> Page<Tire> {
+  if filter.size <= max_short_filter { return run() }
+  queue = if searcher.staff is none { "shops' long filters" } else { "staff's long filters" }
+  slots.run_when_free(queue, () => 6, forever, max_per_tenant: 3, run)
+    else fail error.new(503, "A search ended while it waited for its turn.")
 }
 
 // The tires with these ids, in the same order. One that the caller may not see gets the same 404 as

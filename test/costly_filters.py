@@ -71,7 +71,7 @@ def any_field_may_be_named_many_times():
             call(clerk, "GET", address("/proposals/cars", wanted), within=A_FEW_SECONDS)
 
 
-def a_shops_slow_filters_keep_nobody_else_waiting():
+def slow_filters_keep_nobody_else_waiting():
     # Some filters are just slow. This pattern nearly matches these brands at every position.
     for tire_id in STOCK[2:]:
         call(clerk, "PATCH", f"/tires/{tire_id}", {"brand": "a" * 100})
@@ -79,10 +79,11 @@ def a_shops_slow_filters_keep_nobody_else_waiting():
     assert call(north, "GET", address("/tires", slow))["items"] == []
 
     south = new_shop("South")
-    for tire_id, path in enumerate(["/tires", "/proposals/axles", "/proposals/cars"], 10):
+    floods = [(north, "/tires"), (north, "/proposals/axles"), (north, "/proposals/cars"), (dealer, "/tires")]
+    for tire_id, (sender, path) in enumerate(floods, 10):
         with ExitStack() as flood:
             for _ in range(100):
-                flood.enter_context(closing(begin(north, "GET", address(path, slow))))
+                flood.enter_context(closing(begin(sender, "GET", address(path, slow))))
             time.sleep(1)
             call(south, "GET", "/proposals/axles?limit=1", within=A_FEW_SECONDS)
             call(clerk, "GET", "/tires?limit=1", within=A_FEW_SECONDS)
@@ -103,7 +104,7 @@ with running():
     for check in [
         held_may_be_named_many_times,
         any_field_may_be_named_many_times,
-        a_shops_slow_filters_keep_nobody_else_waiting,
+        slow_filters_keep_nobody_else_waiting,
     ]:
         began = time.monotonic()
         check()
