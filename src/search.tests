@@ -2,7 +2,7 @@ import tasks
 import server/scenarios { TestClient, anonymous, served_routes }
 import ./plain_filters
 import ./shop {
-  NewTire, found_ids, logged_in, mark, partner_of, propose, search, stock_tire, with_server,
+  NewTire, found_ids, hire, logged_in, mark, partner_of, propose, search, stock_tire, with_server,
 }
 
 with scenarios
@@ -105,6 +105,37 @@ test "a date code is only compared with a date code" {
     for filter in mistaken {
       expect search(dealer, filter).text_at("code") == "bad_date_code"
     }
+  })
+}
+
+test "a size that's copied from the sidewall is refused, and not reported as out of stock" {
+  with_server(() => {
+    dealer = logged_in("dealer")
+    clerk = hire(dealer, "clerk")
+    for _ in 0..2 { _ = mark(dealer, stock_tire(clerk)) }
+    mistaken: List<Text> = [
+      `size = "225/45R17 94W"`,
+      `"225/45R17 94W" = size`,
+      `size != "225/45"`,
+      `size in ("225/45R17", "225/45R17XL")`,
+      "size = \"225/45\u{a0}R17\"",
+      `tread_mm > 1 or not (size = "")`,
+    ]
+
+    for client in [clerk, partner_of(dealer)] {
+      for filter in mistaken {
+        for reply in shop.search_and_proposals(client, filter) {
+          expect (filter, reply.status()) == (filter, 400)
+          expect reply.contains("225/45R17") and reply.contains("load_index")
+        }
+      }
+    }
+
+    for filter in [`size = "225/45 r17"`, `size starts_with "225/45"`, `size contains "R17"`] {
+      expect found_ids(search(clerk, filter)) == [1, 2]
+    }
+
+    expect found_ids(search(clerk, `size = "235/40R18"`)) == []
   })
 }
 

@@ -86,6 +86,11 @@ pub fn propose(client: TestClient, kind: Str, filter: Str = "", same: Str? = non
   client.get("/proposals/{kind}?filter={filter.percent_encode()}{also}")
 }
 
+// The reply of each route that takes a filter.
+pub fn search_and_proposals(client: TestClient, filter: Str) -> List<Reply> {
+  [search(client, filter), propose(client, "axles", filter), propose(client, "cars", filter)]
+}
+
 pub fn axle_ids(proposal: Reply) -> List<(Int, Int)> {
   List.filled_by(Size(proposal.int_at("sets.size")), i => ids_at(proposal, "sets.{i}"))
 }
