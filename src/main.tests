@@ -90,7 +90,7 @@ fn expect_answers(client: TestClient, filter: Str, allowed: [Tire]) {
 }
 
 // Each case is a filter, and the tires that pass it.
-fn expect_all_answers(stock: [Tire], cases: [(Text, List<Tire>)]) {
+fn expect_all_answers(stock: [Tire], cases: [(Text, List<Tire>)], refused: [Text] = []) {
   with_server(() => {
     dealer = logged_in("dealer")
     partner = partner_of(dealer)
@@ -98,6 +98,11 @@ fn expect_all_answers(stock: [Tire], cases: [(Text, List<Tire>)]) {
     for (filter, passing) in cases {
       expect_answers(dealer, filter, passing)
       expect_answers(partner, filter, passing.filter(one => one.for_partners))
+    }
+
+    for filter in refused {
+      replies = [dealer, partner].flat_map(client => shop.search_and_proposals(client, filter))
+      expect (filter, replies.all(reply => reply.status() == 400)) == (filter, true)
     }
   })
 }
@@ -108,9 +113,11 @@ test "sets are made of just the tires that pass the filter and that the caller m
 ) {
   set_time_limit(5m)
   stock = described_stock(described)
+  taken = filters.filter(filter => not filter.is_refused())
   expect_all_answers(
     stock,
-    filters.map(filter => (filter.text(), stock.filter(one => filter.passes(one)))),
+    taken.map(filter => (filter.text(), stock.filter(one => filter.passes(one)))),
+    refused: filters.filter(filter => filter.is_refused()).map(filter => filter.text()),
   )
 }
 
@@ -134,9 +141,11 @@ test "each comparison of each field means the same in a search and in a proposal
   }))
 
   conditions = each(Field.all).conditions()
+  taken = conditions.filter(condition => not condition.is_refused())
   expect_all_answers(
     stock,
-    conditions.map(condition => (condition.text(), stock.filter(one => condition.passes(one)))),
+    taken.map(condition => (condition.text(), stock.filter(one => condition.passes(one)))),
+    refused: conditions.filter(one => one.is_refused()).map(condition => condition.text()),
   )
 }
 

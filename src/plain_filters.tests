@@ -25,7 +25,7 @@ fn Field.values(self) -> [Str; 6] {
 
 pub type Pick = Int where 0 <= it < 6
 
-fn quoted(text: Str) -> Text { "\"{text.replace(`\`, `\\`).replace(`"`, `\"`)}\"" }
+pub fn quoted(text: Str) -> Text { "\"{text.replace(`\`, `\\`).replace(`"`, `\"`)}\"" }
 
 fn Field.written(self, value: Str) -> Text {
   if self is :size | :brand | :date_code | :rack { quoted(value) } else { copy value }
@@ -135,6 +135,19 @@ pub fn Condition.passes(self, one: Tire) -> Bool {
   }
 }
 
+// Those of the values above that no new tire could have as its size.
+const impossible_sizes: List<Text> = ["225", ""]
+
+pub fn Condition.is_refused(self) -> Bool {
+  match self {
+    :field_first(field, how, i) | :value_first(field, how, i) =>
+      field == :size and (how is :equal | :unequal) and impossible_sizes.has(field.values()[i])
+    :among(field, i, j) | :not_among(field, i, j) =>
+      [i, j].any(k => Condition.field_first(field, :equal, k).is_refused())
+    :has_text(_, _, _) | :is_marked | :is_held => false
+  }
+}
+
 // Each way of testing the field, with each of its values.
 pub fn Field.conditions(self) -> List<Condition> {
   var all = List<Condition>()
@@ -236,3 +249,5 @@ pub fn Filter.passes(self, one: Tire) -> Bool {
     :any_of => a or b or c
   }
 }
+
+pub fn Filter.is_refused(self) -> Bool { @terms.any(term => term.condition.is_refused()) }
