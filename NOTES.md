@@ -28,6 +28,8 @@ None.
     was before there was a `same`.
 16. On a stock of hundreds, no filter that's accepted keeps the counter waiting for more than a few
     seconds.
+17. A size that no new tire could have is never answered as just out of stock, when a filter asks for
+    it by `=`, `!=` or `in`.
 
 ## Other rules
 - Both limits include their ends: treads exactly 2.0 mm apart match, and so do 2323 and 2324.

@@ -104,8 +104,10 @@ On `GET /tires`, `GET /holds` and both proposals, a name in the query that the r
 A size has to end with its rim, once its spaces are dropped, as 225/45R17, 31x10.50R15 LT, 11R22.5 and
 7.50-16 do. A rim is R, D, B or a hyphen, then one to three digits with one decimal place or none,
 and then C, LT or nothing. What comes before it must have a digit, and no hyphen. Any other size gets
-400, so leave out the 94W of 225/45R17 94W, and put the 94 in `load_index`. A tire that's already
-saved with such a size still shows, is found by that size, and can be corrected or removed.
+400, so leave out the 94W of 225/45R17 94W, and put the 94 in `load_index`. A filter that compares
+`size` with such a text by `=`, `!=` or `in` gets 400 `bad_size` too. A tire that's already saved with
+such a size still shows, and can be corrected or removed. `=` no longer finds it, but `starts_with`,
+`contains` and `like` do.
 
 A filter can name a tire's six fields, `id`, `for_partners` and `held`, and gets 400 for any other. It
 has `=`, `!=`, `<`, `<=`, `>`, `>=`, `in`, `contains`, `starts_with`, `like`, `and`, `or`, `not` and

@@ -9,7 +9,7 @@ import server/slots
 import server/verbs { Verbs }
 import ./access { Searcher, TireRow }
 import ./query
-import ./tire { DateCode, Tire }
+import ./tire { DateCode, Tire, TireSize }
 
 pub fn add_routes(edit router: http.Router<Text>) {
   router.with(access.open_to_partners, group => {
@@ -182,6 +182,8 @@ fn refuse_unsound(filter: Filter) fails error.Error {
       if is_field(operand, "date_code") and values.any(value => date_code_in(value) is none) {
         fail bad_date_code()
       }
+
+      for value in values { refuse_impossible_size(operand, value) }
     }
     :is_null(_) => {}
     :exists(_, _) => {}  // A tire has no relations, so the library refuses this.
@@ -199,6 +201,11 @@ fn refuse_unsound_comparison(left: Operand, comparison: Comparison, right: Opera
     if is_for_text or not is_date_code { fail bad_date_code() }
   }
 
+  if comparison is :equal {
+    if right is :value(value) { refuse_impossible_size(left, value) }
+    if left is :value(value) { refuse_impossible_size(right, value) }
+  }
+
   // These would be compared by their keys, of which one is in upper case and the other in lower.
   has_size = is_field(left, "size") or is_field(right, "size")
   has_brand = is_field(left, "brand") or is_field(right, "brand")
@@ -213,6 +220,17 @@ fn refuse_unsound_comparison(left: Operand, comparison: Comparison, right: Opera
   if comparison is :like and left is :value(_) and right is :value(_) {
     fail error.bad_request("One side of like has to be a field.", code: "bad_comparison")
   }
+}
+
+// A size such as 225/45R17 94W would otherwise pass for one that's out of stock.
+fn refuse_impossible_size(operand: Operand, value: Value) {
+  :text(text) = value else return
+  if not is_field(operand, "size") { return }
+  if TireSize.read(text) is some(size) and size.ends_with_rim() { return }
+  fail error.bad_request(
+    "Give a size that ends with its rim, such as 225/45R17. To search by load index, use load_index.",
+    code: "bad_size",
+  )
 }
 
 fn bad_date_code() -> error.Error {

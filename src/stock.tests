@@ -285,7 +285,12 @@ test "a tire that was saved with no rim is still found, corrected and removed" {
     dealer = logged_in("dealer")
     for i, size in ["225/45R17 94W", "1", "225-45-17"] {
       id = i + 1
-      expect found_ids(search(dealer, "size = \"{size}\"")) == [id]
+      for how in ["starts_with", "like"] {
+        expect found_ids(search(dealer, "size {how} \"{size}\"")) == [id]
+      }
+
+      expect found_ids(search(dealer, "size contains \"{size}\"")).has(id)
+      expect search(dealer, "size = \"{size}\"").text_at("code") == "bad_size"
       expect dealer.get("/tires/{id}").text_at("size") == size.replace(" ", "")
       expect dealer.patch("/tires/{id}", `{"rack":"B2"}`).text_at("rack") == "B2"
       expect mark(dealer, id).status() == 200
@@ -325,7 +330,7 @@ const copied_from_sidewall: Sql = """
 test "a stray space doesn't hide a tire that was saved earlier" {
   shop.with_old_data([copied_from_sidewall], () => {
     dealer = logged_in("dealer")
-    found = search(dealer, `size = "225/45R17 94W" and brand = "nokian"`)
+    found = search(dealer, `size like "225/45R17 94W" and brand = "nokian"`)
     expect found_ids(found) == [1]
     expect found.text_at("items.0.size") == "225/45R1794W"
     expect found.text_at("items.0.brand") == "Nokian"
