@@ -439,3 +439,36 @@ test "the database refuses a space at an end, as from an older copy of the serve
     }
   })
 }
+
+// ## Brands and racks that look alike
+
+test "brands that look just alike are one brand" {
+  with_server(() => {
+    dealer = logged_in("dealer")
+    twins: List<(Text, Text)> = [
+      ("Nokian", "Nokian\u{200b}"),
+      ("BF Goodrich", "BF\u{a0} Goodrich"),
+      ("Kl\u{e9}ber", "Kle\u{301}ber"),
+    ]
+
+    for (plain, pasted) in twins {
+      for brand in [plain, pasted] {
+        expect post_tire(dealer, NewTire { brand }).text_at("brand") == plain
+      }
+    }
+
+    expect axle_ids(propose(dealer, "axles", same: "brand")) == [(1, 2), (3, 4), (5, 6)]
+    expect found_ids(search(dealer, `brand = "Nokian"`)) == [1, 2]
+  })
+}
+
+test "an invisible character is dropped from a correction, and doesn't count" {
+  with_server(() => {
+    dealer = logged_in("dealer")
+    id = stock_tire(dealer)
+    _ = dealer.patch("/tires/{id}", `{"rack":"\ufeff Bay \u200b 4"}`)
+    expect dealer.get("/tires/{id}").text_at("rack") == "Bay 4"
+    expect post_tire(dealer, NewTire { brand: "\u{200b}" }).status() == 400
+    expect post_tire(dealer, NewTire { brand: "a".repeat(100) + "\u{200b}" }).status() == 201
+  })
+}
