@@ -51,9 +51,9 @@ None.
 - Two fields are compared just as a reply shows them, so `brand = rack` goes by case. A brand and a
   size can only be compared by those three words, and a date code with no other field.
 - One side of a `like` has to be a field.
-- Spaces are dropped from both ends of a brand and a rack, before their characters are counted. Tabs,
-  line breaks and no-break spaces count as spaces there. A filter's text keeps its spaces, so
-  `rack = "A1 "` finds nothing.
+- A correction saves a brand or a rack in the one form whenever it sends that field, even unchanged.
+  But a held tire's brand stays as it was saved: sending it back is no change, and tidying it gets 409.
+- The name of a partner or a key is saved as it's sent.
 - A load index is one number from 0 to 279, and a brand, a rack or a partner's name has up to 100
   characters.
 - The closest pairs are taken first, even if other pairs would have made more sets. But a size's last

@@ -109,6 +109,17 @@ and then C, LT or nothing. What comes before it must have a digit, and no hyphen
 such a size still shows, and can be corrected or removed. `=` no longer finds it, but `starts_with`,
 `contains` and `like` do.
 
+A brand or a rack is saved in one form when it's entered or corrected, and may then have 1 to 100
+characters:
+- Invisible characters, which Unicode calls default ignorable, are dropped.
+- Each run of spaces becomes one plain space, and none is left at either end. Tabs, line breaks and
+  no-break spaces count as spaces.
+- Accents are composed, as in Unicode's NFC.
+
+That has limits. A tire that's already saved stays as it is until that field is corrected. A filter's
+text is taken as it's typed, so `rack = "A1 "` finds nothing, and a pasted brand may miss. Only the case
+of A to Z is ignored, so Kléber and KLÉBER are still two brands.
+
 A filter can name a tire's six fields, `id`, `for_partners` and `held`, and gets 400 for any other. It
 has `=`, `!=`, `<`, `<=`, `>`, `>=`, `in`, `contains`, `starts_with`, `like`, `and`, `or`, `not` and
 parentheses. A date code is the sidewall's week and year, in quotes, and compares by age:
@@ -215,8 +226,9 @@ These run on a real Postgres:
   gets the sets that it would if it were the whole stock.
 - Which of equally close axles comes first. Of equally close cars, the deeper isn't always first.
 - Reading sizes, and reading and writing JSON.
-- A new or a corrected size ends with its rim, and a brand or a rack loses the spaces at its ends.
-  Tires from before those rules are still found, and can be corrected.
+- A new or a corrected size ends with its rim, and so does one that a filter asks for by `=`, `!=` or
+  `in`. A brand or a rack is saved in one form. Tires from before those rules are still found, and can
+  be corrected.
 - No comparison of the longest values uses up a request's CPU time.
 - A date code for today is taken, however its maker numbers weeks, and one for 13 days on is refused.
 - Retries, staff who act at the same time, and proposals from 10,000 tires.

@@ -2,7 +2,6 @@
 // The dealer marks the ones that partners may buy.
 import error
 import json { Json }
-import sql { Row }
 import time
 import server/db { Tx }
 import server/http { Created, Staff }
@@ -10,7 +9,7 @@ import server/row
 import server/verbs { Verbs }
 import ./access { Dealer }
 import ./holds
-import ./tire { DateCode, LoadIndex, Tire, TireSize, Tread, TrimmedLabel }
+import ./tire { DateCode, EnteredLabel, LoadIndex, Tire, TireSize, Tread }
 
 pub fn add_routes(edit router: http.Router<Text>) {
   router.change("POST /tires", add_tire)
@@ -20,16 +19,40 @@ pub fn add_routes(edit router: http.Router<Text>) {
 }
 
 // What any of the staff may set. It mustn't have `for_partners`, which is the dealer's to decide.
-data Details is Json, Row {
+data Details is Json {
   size: TireSize,
-  brand: TrimmedLabel,
+  brand: EnteredLabel,
   tread_mm: Tread,
   load_index: LoadIndex,
   date_code: DateCode,
-  rack: TrimmedLabel,
+  rack: EnteredLabel,
 }
 
-data Editable is Row { id: Int, details: Details }
+// The same fields. One that's left out stays just as it was saved.
+data Correction {
+  size: TireSize? = none,
+  brand: EnteredLabel? = none,
+  tread_mm: Tread? = none,
+  load_index: LoadIndex? = none,
+  date_code: DateCode? = none,
+  rack: EnteredLabel? = none,
+}
+
+Correction is Json { null_is_none = false }
+
+fn corrected(before: Tire, sent: Correction) -> Tire {
+  // A client may send back every field to move a held tire, even if its brand isn't tidy.
+  keeps_brand = before.held and sent.brand?.typed == before.brand
+  Tire {
+    ..before,
+    size: sent.size else before.size,
+    brand: if keeps_brand { before.brand } else { sent.brand?.tidy else before.brand },
+    tread_mm: sent.tread_mm else before.tread_mm,
+    load_index: sent.load_index else before.load_index,
+    date_code: sent.date_code else before.date_code,
+    rack: sent.rack?.tidy else before.rack,
+  }
+}
 
 // A slip such as 0342 for 0324 would otherwise pass for the newest tire in stock.
 fn refuse_future(edit tx: Tx, code: DateCode) {
@@ -51,20 +74,24 @@ fn add_tire(staff: Staff<Text>, edit tx: Tx, new: Details) -> Created<Tire> {
   refuse_future(edit tx, new.date_code)
   Created(row.required(tx.execute_one<Tire>("""
     insert into {access.unmarked_tires(staff)} (size, brand, tread_mm, load_index, date_code, rack)
-    values ({new.size}, {new.brand}, {new.tread_mm}, {new.load_index}, {new.date_code}, {new.rack})
+    values ({new.size}, {new.brand.tidy}, {new.tread_mm}, {new.load_index}, {new.date_code}, {new.rack.tidy})
     returning *, false as held
     """)))
 }
 
-fn correct_tire(staff: Staff<Text>, edit tx: Tx, id: Int, patch: http.Patch<Details>) -> Tire {
+fn correct_tire(staff: Staff<Text>, edit tx: Tx, id: Int, patch: http.Patch<Correction>) -> Tire {
   tires = access.all_tires(staff)
-  before = error.found(tx.find<Editable>(tires, id))
-  details = patch.applied_to(before.details)
-  if details.size != before.details.size { refuse_rimless(details.size) }
-  refuse_future(edit tx, details.date_code)
-  is_only_moved = details == Details { ..before.details, rack: details.rack }
+  before = error.found(tx.find<Tire>(access.with_held(tires), id))
+  after = corrected(before, patch.applied_to(Correction {}))
+  if after.size != before.size { refuse_rimless(after.size) }
+  refuse_future(edit tx, after.date_code)
+  is_only_moved = after == Tire { ..before, rack: after.rack }
   if not is_only_moved { holds.make_sure_free(edit tx, [id]) }
-  tx.save(tires, before, Editable { id, details })
+  tx.must_change("""
+    update {tires} set size = {after.size}, brand = {after.brand}, tread_mm = {after.tread_mm},
+      load_index = {after.load_index}, date_code = {after.date_code}, rack = {after.rack}
+    where id = {id}
+    """)
   row.required(tx.find<Tire>(access.with_held(tires), id))
 }
 

@@ -1,3 +1,4 @@
+import sql
 import tasks
 import server/scenarios { Reply, TestClient, kill, start }
 import server/test_db

@@ -21,17 +21,23 @@ pub data Tire is Json, Row {
 pub type Label = Text
   where not it.is_blank() and it.char_count() <= 100, "must have 1 to 100 characters"
 
-// A brand or a rack as it's entered. A space at either end would hide the tire from a search.
-pub type TrimmedLabel { label: Label }
+// A brand or a rack as it's entered. It's saved in one form, so that those which look alike match.
+// Read a saved one as a Label, since it may be from before this rule.
+pub type EnteredLabel { pub readonly typed: Text, pub readonly tidy: Label }
 
-pub TrimmedLabel is Shown {
-  fn text(self) -> Text { @label }
+pub EnteredLabel is Shown {
+  fn text(self) -> Text { @typed }
 }
 
-pub TrimmedLabel is FromText {
+pub EnteredLabel is FromText {
   misfit = "must have 1 to 100 characters"
 
-  fn read(text: Str) -> TrimmedLabel? { TrimmedLabel { label: try Label.of(unicode.trim(text)) } }
+  fn read(text: Str) -> EnteredLabel? {
+    // These go first, since one may be between two spaces, or between a letter and its accent.
+    visible = unicode.split_where(text, unicode.is_default_ignorable).join("")
+    tidy = try Label.of(unicode.nfc(unicode.words(visible).join(" ")))
+    EnteredLabel { typed: unicode.trim(text), tidy }
+  }
 }
 
 pub type Millimetres = Decimal(1)
