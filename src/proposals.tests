@@ -74,6 +74,37 @@ test "an axle ranks as new as its more worn tire" {
   })
 }
 
+fn tires_of(size: Str, treads: [shop.Hundredths], date_code: Str = "2324") -> List<NewTire> {
+  treads.map(tread_mm => NewTire { size, tread_mm, date_code })
+}
+
+test "of two equally close cars the deeper comes first, even if it took a split" {
+  with_server(() => {
+    dealer = dealer_with(
+      tires_of("225/45R17", [9, 7, 7, 5])
+        + tires_of("205/55R16", [4, 2])
+        + tires_of("205/55R16", [4, 2], "2320")
+    )
+
+    expect car_ids(propose(dealer, "cars")) == [((3, 4), (2, 1)), ((7, 8), (5, 6))]
+    expect car_ids(dealer.get("/proposals/cars?limit=1")) == [((3, 4), (2, 1))]
+    expect axle_ids(propose(dealer, "axles")) == [(2, 3), (5, 6), (7, 8)]
+  })
+}
+
+test "a car ranks by its gaps, and then by its most worn tire" {
+  with_server(() => {
+    dealer = dealer_with(
+      tires_of("225/45R17", [9, 9, 3, 3])
+        + tires_of("205/55R16", [5, 5, 4, 4])
+        + tires_of("195/65R15", [8, 8, 7, 6.9])
+    )
+
+    expect car_ids(propose(dealer, "cars"))
+      == [((7, 8), (5, 6)), ((3, 4), (1, 2)), ((11, 12), (9, 10))]
+  })
+}
+
 test "a proposal needs a caller, and a filter and a limit that make sense" {
   with_server(() => {
     dealer = logged_in("dealer")
