@@ -34,6 +34,13 @@ pub fn Car.gaps(self) -> (Int, Int) {
 // How many of the car's four places this tire fills.
 pub spec fn Car.uses(self, one: Tire) -> Int { @front.uses(one) + @rear.uses(one) }
 
+pub spec fn Car.most_worn(self) -> Tread {
+  min(
+    min(@front.left.tread_mm, @front.right.tread_mm),
+    min(@rear.left.tread_mm, @rear.right.tread_mm),
+  )
+}
+
 // A car's four tires are of one kind. That's their size, and whatever else `same` asks for.
 spec fn kind_of(one: Tire, same: Same) -> (TireSize, Text?, Int?) {
   (
@@ -61,6 +68,13 @@ pub fn match_cars(stock: [Tire], same: Same) -> List<Car> {
   claim every one: Tire { result.sum(car => car.uses(one)) <= stock.count_of(one) }
   claim every i in 1..result.size { result[i - 1].gaps() <= result[i].gaps() }
   claim every car in result { car.is_one_kind(same) }
+
+  // Of equally close cars, the one whose most worn tire is deeper comes first.
+  claim every j in 0..result.size {
+    every i in 0..j {
+      if result[i].gaps() == result[j].gaps() { result[i].most_worn() >= result[j].most_worn() }
+    }
+  }
 
   // If any four tires could make a car, then a car is found.
   claim if result.is_empty() { has_no_car(stock, same) }

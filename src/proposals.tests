@@ -105,6 +105,18 @@ test "a car ranks by its gaps, and then by its most worn tire" {
   })
 }
 
+test "a car's other treads don't break a tie" {
+  deeper: List<shop.Hundredths> = each([5, 9], [9, 5])
+  with_server(() => {
+    dealer = dealer_with(
+      tires_of("225/45R17", [deeper[0], deeper[0], 4, 4])
+        + tires_of("205/55R16", [deeper[1], deeper[1], 4, 4])
+    )
+
+    expect car_ids(propose(dealer, "cars")) == [((3, 4), (1, 2)), ((7, 8), (5, 6))]
+  })
+}
+
 test "a proposal needs a caller, and a filter and a limit that make sense" {
   with_server(() => {
     dealer = logged_in("dealer")
