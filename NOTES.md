@@ -30,6 +30,7 @@ None.
     seconds.
 17. A size that no new tire could have is never answered as just out of stock, when a filter asks for
     it by `=`, `!=` or `in`.
+18. Of equally close cars, the one whose most worn tire is deeper comes first.
 
 ## Other rules
 - Both limits include their ends: treads exactly 2.0 mm apart match, and so do 2323 and 2324.
@@ -61,6 +62,8 @@ None.
   each brand or load index in that size.
 - Of equally close pairs, the deeper come first, and then the one whose more worn tire is newer. If
   a pair's treads are equal, its older tire counts.
+- Two cars are equally close if their axles have the same two gaps. If their most worn tires are equal
+  too, the car whose second axle was paired first comes first, and one that took a split comes last.
 - A proposal reserves nothing, so two callers may be offered the same tire until one holds it.
 - A proposal gets 422 if over 10,000 tires that aren't held pass its filter.
 - A held car's more worn axle may be at either end. Its pairs are taken as they're given, so four

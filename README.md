@@ -160,7 +160,9 @@ Of the pairing, for any list of tires and any `same`:
 - Two tires on an axle share a size, have treads within 2 mm, and have date codes within a year.
 - A car's four tires share a size, and its most worn tire is at the front.
 - Sets have only tires from that list, and use none of them twice.
-- The axle with the smallest tread gap comes first, and so on. A car ranks by the closer of its axles.
+- The axle with the smallest tread gap comes first, and so on. A car ranks by the closer of its axles,
+  and then by the other.
+- Of cars whose axles have the same two gaps, the one whose most worn tire is deeper comes first.
 - If two tires could share an axle that `same` allows, one of them is on a proposed axle that's at
   least as close in wear.
 - Each car ranks as high as any that the tires not yet used could make, and the tires left at the end
@@ -224,7 +226,7 @@ These run on a real Postgres:
 - A car's second pair is the closest one left that could go with its first.
 - Without `same`, brands and load indexes play no part in pairing. With it, each brand or load index
   gets the sets that it would if it were the whole stock.
-- Which of equally close axles comes first. Of equally close cars, the deeper isn't always first.
+- Which of equally close axles comes first, and which of two cars that tie on their most worn tire too.
 - Reading sizes, and reading and writing JSON.
 - A new or a corrected size ends with its rim, and so does one that a filter asks for by `=`, `!=` or
   `in`. A brand or a rack is saved in one form. Tires from before those rules are still found, and can

@@ -87,7 +87,7 @@ pub fn match_cars(stock: [Tire], same: Same) -> List<Car> {
 
   var cars = joined.cars + split
   spec unsorted = cars
-  cars.sort_by(car => car.gaps())
+  cars.sort_by(car => (car.gaps(), -least_tread(car.front).units))
   proof closest_come_first(unsorted, cars, stock, same)
   cars
 }
