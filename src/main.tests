@@ -3,7 +3,7 @@ import json
 import sql
 import server/access_test { Customer }
 import server/request_search
-import server/scenarios { TestClient, anonymous, as_user }
+import server/scenarios { TestClient, anonymous, as_user, becomes_true, set_peer, wait }
 import server/test_db
 import server/two_worlds
 import ./plain_filters { Field, Filter, Pick }
@@ -18,6 +18,26 @@ test "staff see the stock, and strangers don't" {
   with_server(() => {
     expect logged_in("dealer").get("/tires").int_at("items.size") == 0
     expect anonymous().get("/tires").status() == 401
+  })
+}
+
+// Asks as a monitor would, with no login.
+fn expect_health_within_5s(status: Int) {
+  began = Clock.monotonic()
+  expect becomes_true(5s, () => anonymous().get("/healthz").status() == status)
+  expect Clock.monotonic() - began <= 5s
+}
+
+test "the health check fails while the database is down or silent, and then passes again" {
+  outage: scenarios.PeerResponse = each(:down, :stall)
+  with_server(() => {
+    expect anonymous().get("/healthz").status() == 200
+    set_peer("sql", outage)
+    expect_health_within_5s(503)
+    wait(1m)
+    expect anonymous().get("/healthz").status() == 503
+    set_peer("sql", :ok)
+    expect_health_within_5s(200)
   })
 }
 
