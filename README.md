@@ -16,6 +16,10 @@ In production, build it with `stet release`, and set `DATABASE_URL`. `HOST` and 
 listens, and `HOSTS` lists the names that it answers to. Behind a proxy that handles HTTPS, also set
 `STET_BEHIND_PROXY=https`, or one stranger's wrong passwords hold up everyone's login.
 
+Point a monitor at `GET /healthz`, which needs no login. It makes a new connection to the database, and
+gets 503 if that's refused or takes over two seconds to answer. It gets 200 again once the database is
+back, with no restart.
+
 Log in, add two tires, and ask for an axle:
 
     URL=http://127.0.0.1:8080
@@ -232,5 +236,9 @@ These run on a real Postgres:
   `in`. A brand or a rack is saved in one form. Tires from before those rules are still found, and can
   be corrected.
 - No comparison of the longest values uses up a request's CPU time.
+- On 600 tires, a filter that names any field hundreds of times is answered within three seconds. So
+  are a clerk and another shop, while one caller sends 100 slow filters at once.
+- `GET /healthz` gets 503 within five seconds of the database going down or silent, and 200 within five
+  seconds of its return.
 - A date code for today is taken, however its maker numbers weeks, and one for 13 days on is refused.
 - Retries, staff who act at the same time, and proposals from 10,000 tires.

@@ -4,6 +4,7 @@
 import cores
 import settings
 import system
+import tasks
 import server/config
 import server/db { Db }
 import server/http
@@ -48,7 +49,9 @@ claim never uses tables.Unowned.whole except [
 // So a partner's tires come from one of these three, which claim that each of them is marked.
 claim never uses access.visible_tires except [search.find_each, search.find_page, search.show_tire]
 
-fn add_routes(edit router: http.Router<Text>) {
+fn add_routes(edit router: http.Router<Text>, opened: db.Database) {
+  from opened
+
   // These are how a start appoints the dealer, and no route may use them.
   claim never uses access.appointment
   claim never uses members.allowed_by_app
@@ -70,7 +73,16 @@ fn add_routes(edit router: http.Router<Text>) {
   search.add_routes(edit router)
   proposals.add_routes(edit router)
   holds.add_routes(edit router)
-  router.health("/healthz", () => true)
+  router.health("/healthz", () => is_answering(opened))
+}
+
+// This makes a connection of its own, since the requests' may be busy, or dead since an outage.
+fn is_answering(opened: db.Database) -> Bool {
+  with db.Pool = db.new_pool(), Db = opened {
+    _ = tasks.limit_waits(2s, () => db.one<Int>("select 1")) catch _ { return false }
+  }
+
+  true
 }
 
 // HOSTS lists the names that the server answers to, and DATABASE_URL names the database.
@@ -92,7 +104,9 @@ fn main() {
 
   cores.each(config.core_count(port), _ => {
     with Db = opened, session.Sessions = session_sql.in_db() {
-      http.serve(host, port, http_config, access.sign_in, http.json_errors, add_routes)
+      http.serve(host, port, http_config, access.sign_in, http.json_errors, router => {
+        add_routes(edit router, opened)
+      })
     }
   })
 }
