@@ -30,6 +30,16 @@ test "a partner sees a tire only while it's marked" {
   })
 }
 
+test "a partner gets the same 404 for an unmarked tire as for one that doesn't exist" {
+  with_server(() => {
+    dealer = logged_in("dealer")
+    partner = partner_of(dealer)
+    unmarked = stock_tire(dealer)
+    replies = [unmarked, 99, 0, -1].map(id => partner.get("/tires/{id}"))
+    expect replies.all(reply => reply.status() == 404 and reply.body == replies[0].body)
+  })
+}
+
 // Tires 1 to 3 are unmarked, and the 10,000 after them are marked.
 const crowded_stock: [Sql; 2] = [
   """
@@ -74,6 +84,15 @@ test "a key ends when it's revoked, or with its partner" {
     expect issued.map(key => with_key(key).get("/tires").status()) == [401, 401, 200]
     expect anonymous().with_header("authorization", "Bearer tire_guess").get("/tires").status()
       == 401
+  })
+}
+
+test "a key outlasts a change of the dealer's password" {
+  with_server(() => {
+    dealer = logged_in("dealer")
+    partner = partner_of(dealer)
+    expect shop.set_password(dealer, "only the dealer knows").status() == 200
+    expect dealer.get("/tires").status() == 401 and partner.get("/tires").status() == 200
   })
 }
 

@@ -192,6 +192,21 @@ test "a held tire can move to another rack, but can't be changed or removed" {
   })
 }
 
+test "a correction is refused for a missing tire, then its size, then its date, and then a hold" {
+  with_server(() => {
+    clerk = set_up().clerk
+    _ = hold(clerk, [c])
+    expect clerk.patch("/tires/99", `{"size":"225/45"}`).status() == 404
+
+    both = clerk.patch("/tires/{c}", `{"size":"225/45","date_code":"0199"}`)
+    expect both.status() == 400 and both.text_at("field") == "size"
+    future = clerk.patch("/tires/{c}", `{"date_code":"0199"}`)
+    expect future.status() == 400 and future.text_at("code") == "future_date_code"
+    sound = clerk.patch("/tires/{c}", `{"date_code":"0124"}`)
+    expect sound.status() == 409 and sound.text_at("code") == "tire_held"
+  })
+}
+
 test "once its hold expires a tire can be changed or removed, and the hold is then gone for good" {
   with_server(() => {
     clerk = set_up().clerk

@@ -27,6 +27,24 @@ test "a key is shown once, listed under its partner, and revoked there" {
   })
 }
 
+test "a shop's name, a key's label and a hold's note are kept just as they're sent" {
+  sent = " North\u{200b}  Garage "
+  with_server(() => {
+    dealer = logged_in("dealer")
+    north = new_partner(dealer, sent)
+    expect dealer.get("/partners").text_at("items.0.name") == sent
+
+    new_key = json.object().put("label", sent).put("password", shop.password_of("dealer"))
+    partner = shop.with_key(dealer.post("/partners/{north}/keys", new_key.finish()))
+    expect dealer.get("/partners/{north}/keys").text_at("items.0.label") == sent
+
+    id = shop.stock_tire(dealer)
+    _ = shop.mark(dealer, id)
+    placed = shop.hold(partner, [id], note: sent)
+    expect placed.text_at("partner") == sent and placed.text_at("note") == sent
+  })
+}
+
 test "a key takes the dealer, their password and a partner" {
   with_server(() => {
     dealer = logged_in("dealer")

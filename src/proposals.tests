@@ -92,6 +92,18 @@ test "of two equally close cars the deeper comes first, even if it took a split"
   })
 }
 
+test "of two cars that tie on their most worn tires too, one that took a split comes last" {
+  with_server(() => {
+    dealer = dealer_with(
+      tires_of("225/45R17", [9, 7, 7, 5])
+        + tires_of("205/55R16", [7, 5])
+        + tires_of("205/55R16", [7, 5], "2320")
+    )
+
+    expect car_ids(propose(dealer, "cars")) == [((7, 8), (5, 6)), ((3, 4), (2, 1))]
+  })
+}
+
 test "a car ranks by its gaps, and then by its most worn tire" {
   with_server(() => {
     dealer = dealer_with(

@@ -139,6 +139,26 @@ test "a size that's copied from the sidewall is refused, and not reported as out
   })
 }
 
+test "a filter is refused for its first mistake, in a search and in a proposal" {
+  with_server(() => {
+    dealer = logged_in("dealer")
+    mistaken = [
+      (`size = "225" and date_code >= 2324`, "bad_size"),
+      (`date_code >= 2324 and size = "225"`, "bad_date_code"),
+      (`size = date_code`, "bad_date_code"),
+      (`"a" like "a"`, "bad_comparison"),
+    ]
+
+    for (filter, code) in mistaken {
+      for reply in shop.search_and_proposals(dealer, filter) {
+        expect (filter, reply.status(), reply.text_at("code")) == (filter, 400, code)
+      }
+    }
+
+    expect shop.search_and_proposals(dealer, `"a" contains "a"`).all(reply => reply.status() == 200)
+  })
+}
+
 test "a long text isn't matched against a long pattern" {
   with_server(() => {
     partner = partner_of(stocked_dealer())

@@ -67,6 +67,33 @@ test "a tire that can't exist is refused" {
   })
 }
 
+test "each of a tire's six fields is needed, and none can be set to null" {
+  fields = [
+    ("size", `"225/45R17"`),
+    ("brand", `"Nokian"`),
+    ("tread_mm", "6.0"),
+    ("load_index", "94"),
+    ("date_code", `"2324"`),
+    ("rack", `"A1"`),
+  ]
+
+  with_server(() => {
+    dealer = logged_in("dealer")
+    id = stock_tire(dealer, NewTire { tread_mm: 6 })
+    before = dealer.get("/tires").body
+    for (field, _) in fields {
+      expect dealer.patch("/tires/{id}", "\{\"{field}\":null}").status() == 400
+
+      others =
+        fields.filter(((name, _)) => name != field).map(((name, value)) => "\"{name}\":{value}")
+      refusal = dealer.post("/tires", "\{{others.join(",")}}")
+      expect refusal.status() == 400 and refusal.text_at("field") == field
+    }
+
+    expect dealer.get("/tires").body == before
+  })
+}
+
 test "only the dealer marks a tire for partners" {
   with_server(() => {
     dealer = logged_in("dealer")
