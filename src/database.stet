@@ -35,7 +35,7 @@ pub Migrations is db.Schema {
     idempotency_sql.create_table,
     members_sql.create_table,
     session_sql.create_table,
-    // search.stet compares by these. The date's key is a number such as 202423.
+    // filter_fields.stet compares by these. The date's key is a number such as 202423.
     db.step(
       "add_tire_search_keys",
       """

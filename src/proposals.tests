@@ -1,16 +1,10 @@
 import server/scenarios { Reply, TestClient, anonymous }
 import ./shop {
-  NewTire, axle_ids, car_ids, hire, hold, logged_in, mark, partner_of, propose, stock_tire,
-  with_server,
+  NewTire, axle_ids, car_ids, dealer_with, hire, hold, logged_in, mark, partner_of, propose,
+  stock_tire, with_server,
 }
 
 with scenarios
-
-fn dealer_with(stock: [NewTire]) -> TestClient {
-  dealer = logged_in("dealer")
-  for new in stock { _ = stock_tire(dealer, new) }
-  dealer
-}
 
 test "axles are made of tires that pass the filter, closest in wear first" {
   with_server(() => {

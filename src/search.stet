@@ -1,15 +1,17 @@
 // Searching the stock with a client's filter.
 import error
-import filters { Comparison, Filter, Operand, Value }
+import filters
 import server/db { Page, PageRequest, Tx }
 import server/db_query
 import server/http { Staff }
 import server/owned
 import server/slots
 import server/verbs { Verbs }
-import ./access { Searcher, TireRow }
+import ./access { Searcher }
+import ./filter_fields
+import ./filter_refusals
 import ./query
-import ./tire { DateCode, Tire, TireSize }
+import ./tire { Tire }
 
 pub fn add_routes(edit router: http.Router<Text>) {
   router.with(access.open_to_partners, group => {
@@ -123,121 +125,13 @@ fn confirm_visible(staff: Staff<Text>?, one: Tire) {
 // A blank filter passes every tire.
 fn matching(searcher: Searcher, filter: Str, sort: Str, among: Among) -> db_query.Query {
   wanted = if filter.is_blank() { filters.everything() } else { filters.parse(filter) }
-  refuse_unsound(wanted)
+  filter_refusals.refuse_unsound(wanted)
   rule = match among {
     :held_or_not => filters.everything()
     :free => filters.compare("held", :equal, :bool(false))
   }
 
   db_query.build("tires", wanted, filters.parse_sort(sort), _ => {
-    db_query.table(access.visible_tires(searcher.staff), fields(), rule: rule)
+    db_query.table(access.visible_tires(searcher.staff), filter_fields.all(), rule: rule)
   })
 }
-
-fn fields() -> List<db_query.FieldOf<TireRow>> {
-  [
-    db_query.column("id", :int),
-    db_query.column<TireRow>("size", :text).compared_by(db_query.column("size", :text), size_key),
-    db_query.column<TireRow>("brand", :text)
-      .compared_by(db_query.column("brand_key", :text), brand_key),
-    db_query.column("tread_mm", :decimal),
-    db_query.column("load_index", :int),
-    db_query.column<TireRow>("date_code", :text)
-      .compared_by(db_query.column("date_key", :int), date_key),
-    db_query.column("rack", :text),
-    db_query.column("for_partners", :bool),
-    db_query.column("held", :bool),
-  ]
-}
-
-// ## Keys
-// These put a filter's values in the form of the column that they're compared with.
-
-fn size_key(value: Value) -> Value {
-  if value is :text(size) { :text(tire.standard_spelling(size)) } else { value }
-}
-
-fn brand_key(value: Value) -> Value {
-  if value is :text(brand) { :text(brand.lower_ascii()) } else { value }
-}
-
-// A date code has its week first, so as text 5219 would come after 0124.
-fn date_key(value: Value) -> Value {
-  if date_code_in(value) is some(code) { :int(code.year * 100 + code.week) } else { value }
-}
-
-fn date_code_in(value: Value) -> DateCode? {
-  if value is :text(text) { DateCode.read(text) } else { none }
-}
-
-// ## Filters that are refused
-
-// The library would take these, and then answer wrongly or slowly. The parser has limited the
-// filter's depth.
-fn refuse_unsound(filter: Filter) fails error.Error {
-  match filter {
-    :all_of(parts) | :any_of(parts) | :none_of(parts) => for part in parts { refuse_unsound(part) }
-    :compare(left, comparison, right) => refuse_unsound_comparison(left, comparison, right)
-    :one_of(operand, values) => {
-      if is_field(operand, "date_code") and values.any(value => date_code_in(value) is none) {
-        fail bad_date_code()
-      }
-
-      for value in values { refuse_impossible_size(operand, value) }
-    }
-    :is_null(_) => {}
-    :exists(_, _) => {}  // A tire has no relations, so the library refuses this.
-  }
-}
-
-fn refuse_unsound_comparison(left: Operand, comparison: Comparison, right: Operand) {
-  is_for_text = comparison is :contains | :starts_with | :like
-
-  // Anything but a date code would be compared with the key as it is, so that `date_code >= 2324`
-  // would pass every tire.
-  if is_field(left, "date_code") or is_field(right, "date_code") {
-    other = if is_field(left, "date_code") { right } else { left }
-    is_date_code = other is :value(value) and date_code_in(value) is not none
-    if is_for_text or not is_date_code { fail bad_date_code() }
-  }
-
-  if comparison is :equal {
-    if right is :value(value) { refuse_impossible_size(left, value) }
-    if left is :value(value) { refuse_impossible_size(right, value) }
-  }
-
-  // These would be compared by their keys, of which one is in upper case and the other in lower.
-  has_size = is_field(left, "size") or is_field(right, "size")
-  has_brand = is_field(left, "brand") or is_field(right, "brand")
-  if has_size and has_brand and not is_for_text {
-    fail error.bad_request(
-      "Compare a brand with a size by contains, starts_with or like.",
-      code: "bad_comparison",
-    )
-  }
-
-  // The work is the product of the two lengths, and only a field's length is limited.
-  if comparison is :like and left is :value(_) and right is :value(_) {
-    fail error.bad_request("One side of like has to be a field.", code: "bad_comparison")
-  }
-}
-
-// A size such as 225/45R17 94W would otherwise pass for one that's out of stock.
-fn refuse_impossible_size(operand: Operand, value: Value) {
-  :text(text) = value else return
-  if not is_field(operand, "size") { return }
-  if TireSize.read(text) is some(size) and size.ends_with_rim() { return }
-  fail error.bad_request(
-    "Give a size that ends with its rim, such as 225/45R17. To search by load index, use load_index.",
-    code: "bad_size",
-  )
-}
-
-fn bad_date_code() -> error.Error {
-  error.bad_request(
-    "Compare date_code by =, <, > or in with a week and a year in quotes, such as \"2324\".",
-    code: "bad_date_code",
-  )
-}
-
-fn is_field(operand: Operand, name: Str) -> Bool { operand is :field(field) and field.text == name }

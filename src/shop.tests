@@ -68,6 +68,22 @@ pub fn stock_tire(staff: TestClient, new: NewTire = NewTire {}) -> Int {
   post_tire(staff, new).int_at("id")
 }
 
+pub fn dealer_with(stock: [NewTire]) -> TestClient {
+  dealer = logged_in("dealer")
+  for new in stock { _ = stock_tire(dealer, new) }
+  dealer
+}
+
+// A small stock in which each of the six fields varies.
+pub fn stocked_dealer() -> TestClient {
+  dealer_with([
+    NewTire { tread_mm: 5, date_code: "5219", brand: "Michelin" },
+    NewTire { tread_mm: 4.9, date_code: "0124", load_index: 91 },
+    NewTire { tread_mm: 10, date_code: "3023", rack: "B2" },
+    NewTire { tread_mm: 7, date_code: "0224", size: "205/55R16" },
+  ])
+}
+
 pub fn mark(client: TestClient, id: Int, for_partners: Bool = true) -> Reply {
   client.put("/tires/{id}/for-partners", json.object().put("for_partners", for_partners).finish())
 }

@@ -682,13 +682,3 @@ test "a held tire keeps the brand that was saved earlier, and can still be moved
     }
   })
 }
-
-test "a filter's text is taken as it's typed, and an accented letter's case counts" {
-  with_server(() => {
-    dealer = logged_in("dealer")
-    for brand in ["Kl\u{e9}ber", "KL\u{c9}BER"] { _ = stock_tire(dealer, NewTire { brand }) }
-    expect found_ids(search(dealer, "brand = \"kl\u{e9}ber\"")) == [1]
-    expect found_ids(search(dealer, "brand in (\"Kle\u{301}ber\", \"Kl\u{e9}ber\u{200b}\")")) == []
-    expect axle_ids(propose(dealer, "axles", same: "brand")) == []
-  })
-}
