@@ -115,7 +115,7 @@ pub fn unmarked_tires<C>(_: Staff<C>) -> sql.Writable<Tires, sql.Everyone> {
 // The only way to change a mark.
 pub fn markable_tires(_: Dealer) -> sql.Writable<Tires, sql.Everyone> { Tires.rows() }
 
-// The only way to read tires without being staff. search.stet checks the rows that it gives.
+// The only way to read tires without being staff. visible.stet checks the rows that it gives.
 pub fn visible_tires(staff: Staff<Text>?) -> sql.Rows<TireRow> {
   if staff is not none { return with_held(Tires.rows()) }
   with_held(Tires.rows().where("for_partners"))

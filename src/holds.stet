@@ -11,8 +11,8 @@ import server/verbs { Verbs }
 import ./access { Dealer, HoldRow, Holder, Holds, Searcher }
 import ./car
 import ./query
-import ./search
 import ./tire { Tire }
+import ./visible
 
 pub fn add_routes(edit router: http.Router<Text>) {
   router.with(access.open_to_partners, group => {
@@ -49,13 +49,13 @@ data NewHold is Json { tires: TireIds, note: Note? = none, seconds: Seconds = 86
 fn place_hold(searcher: Searcher, edit tx: Tx, new: NewHold) -> Created<Hold> {
   // It only holds a good set, of tires that this caller was allowed to find.
   claim if succeeds {
-    any search.find_each(staff, _, ids) returned found {
+    any visible.find_each(staff, _, ids) returned found {
       (staff is none) == (searcher.staff is none) and ids == new.tires and car.is_good_set(found)
     }
   }
 
   holder = Holder.writing(searcher, edit tx)
-  tires = search.find_each(holder.staff, edit tx, new.tires)
+  tires = visible.find_each(holder.staff, edit tx, new.tires)
   if not car.is_good_set(tires) {
     fail error.new(422, "Those tires aren't a good axle or car.", code: "not_a_set")
   }
@@ -152,7 +152,7 @@ fn with_tires(holder: Holder, edit tx: Tx, found: [HoldRow]) -> List<Hold> {
     select * from {access.held_tires()} where hold_id = any({found.map(one => one.id)}) order by place
     """)
 
-  tires = search.find_each(holder.staff, edit tx, places.map(one => one.tire_id))
+  tires = visible.find_each(holder.staff, edit tx, places.map(one => one.tire_id))
   found.map(one => Hold {
     id: one.id,
     tires: tires_in(one.id, places, tires),

@@ -20,6 +20,7 @@ import ./proposals
 import ./search
 import ./staff
 import ./stock
+import ./visible
 
 // A statement gets its rows from one of these. Each takes the dealer or staff, apart from
 // `appointment`, `held_tires`, `named_holds`, `visible_tires` and `with_held`, which adds a column.
@@ -46,8 +47,8 @@ claim never uses tables.Unowned.whole except [
   access.with_held,
 ]
 
-// So a partner's tires come from one of these three, which claim that each of them is marked.
-claim never uses access.visible_tires except [search.find_each, search.find_page, search.show_tire]
+// So a partner's tires come from one of these two, which claim that each of them is marked.
+claim never uses access.visible_tires except [visible.find_each, visible.find_page]
 
 fn add_routes(edit router: http.Router<Text>, opened: db.Database) {
   from opened

@@ -8,8 +8,8 @@ import ./access { Searcher }
 import ./query
 import ./replies { AxleProposal, CarProposal, SetCount }
 import ./same { Same }
-import ./search
 import ./tire { Tire }
+import ./visible
 
 pub fn add_routes(edit router: http.Router<Text>) {
   // Pairing a very large stock takes a few seconds, and gives way to other requests.
@@ -81,9 +81,9 @@ spec fn may_offer(searcher: Searcher, tires: [Tire]) -> Bool {
 // Pairing favors the earlier of tires that are equally close, so the best tires go first.
 fn candidates(searcher: Searcher, filter: Str) -> List<Tire> {
   // The caller's own search is all that it reads, so nothing else can count toward the 422.
-  claim never uses db.Db except [search.find_page]
-  claim search.find_page.calls.size == 1
-  claim before search.find_page(by, asked, _, wanted, among) {
+  claim never uses db.Db except [visible.find_page]
+  claim visible.find_page.calls.size == 1
+  claim before visible.find_page(by, asked, _, wanted, among) {
     identical(by, searcher)
       and asked == filter
       and wanted.after is none
@@ -91,7 +91,7 @@ fn candidates(searcher: Searcher, filter: Str) -> List<Tire> {
       and among == :free
   }
 
-  claim every search.find_page(_, _, _, _, _) returned page {
+  claim every visible.find_page(_, _, _, _, _) returned page {
     if page.next is none and page.items.all_distinct(one => one.id) {
       succeeds and result == page.items
     } else {
@@ -103,7 +103,7 @@ fn candidates(searcher: Searcher, filter: Str) -> List<Tire> {
 
   best_first = "-tread_mm,-date_code,id"
   page =
-    search.find_page(searcher, filter, best_first, db.PageRequest { limit: max_candidates }, :free)
+    visible.find_page(searcher, filter, best_first, db.PageRequest { limit: max_candidates }, :free)
   if page.next is not none {
     fail error.new(
       422,

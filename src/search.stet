@@ -1,17 +1,12 @@
-// Searching the stock with a client's filter.
-import error
-import filters
-import server/db { Page, PageRequest, Tx }
-import server/db_query
-import server/http { Staff }
+// The routes that search the stock, by a client's filter or by id.
+import server/db { Page, Tx }
+import server/http
 import server/owned
-import server/slots
 import server/verbs { Verbs }
 import ./access { Searcher }
-import ./filter_fields
-import ./filter_refusals
 import ./query
 import ./tire { Tire }
+import ./visible
 
 pub fn add_routes(edit router: http.Router<Text>) {
   router.with(access.open_to_partners, group => {
@@ -35,103 +30,11 @@ fn list_tires(
     every one in result.items { one.for_partners }
   }
 
-  find_page(searcher, search.filter, search.sort, paging.page(), :held_or_not)
+  visible.find_page(searcher, search.filter, search.sort, paging.page(), :held_or_not)
 }
 
 fn show_tire(searcher: Searcher, edit tx: Tx, id: Int) -> Tire {
   claim if succeeds and searcher.staff is none { result.for_partners }
 
-  found = error.found(tx.find<Tire>(access.visible_tires(searcher.staff), id))
-  confirm_visible(searcher.staff, found)
-  found
-}
-
-pub type Among = held_or_not | free
-
-// A page of the tires that the caller may see and that pass the filter.
-pub fn find_page(
-  searcher: Searcher,
-  filter: Str,
-  sort: Str,
-  wanted: PageRequest,
-  among: Among,
-) -> Page<Tire> {
-  claim if succeeds and searcher.staff is none {
-    every one in result.items { one.for_partners }
-  }
-
-  claim if succeeds and among == :free {
-    every one in result.items { not one.held }
-  }
-
-  found = matching(searcher, filter, sort, among)
-  page = in_turn(searcher, filter, () => found.page<Tire>(wanted))
-  for one in page.items { confirm_visible(searcher.staff, one) }
-  if among == :free and page.items.any(one => one.held) {
-    fail error.other("a search for free tires found a held one")
-  }
-
-  page
-}
-
-// In bytes. A filter of this size is always quick, and taking turns would only slow it.
-const max_short_filter = 200
-
-// A long filter can keep one of the 16 connections busy for seconds. So those leave some for other
-// work, and neither one caller nor all the shops can take every turn.
-fn in_turn(
-  searcher: Searcher,
-  filter: Str,
-  run: fn() -> Page<Tire> fails error.Error,
-) -> Page<Tire> {
-  if filter.size <= max_short_filter { return run() }
-  queue = if searcher.staff is none { "shops' long filters" } else { "staff's long filters" }
-  slots.run_when_free(queue, () => 6, forever, max_per_tenant: 3, run)
-    else fail error.new(503, "A search ended while it waited for its turn.")
-}
-
-// The tires with these ids, in the same order. One that the caller may not see gets the same 404 as
-// one that doesn't exist.
-pub fn find_each(staff: Staff<Text>?, edit tx: Tx, ids: [Int]) -> List<Tire> {
-  claim if succeeds {
-    result.size == ids.size and every i, one in result { one.id.value == ids[i] }
-  }
-
-  claim if succeeds and staff is none {
-    every one in result { one.for_partners }
-  }
-
-  found = tx.all<Tire>("select * from {access.visible_tires(staff)} where id = any({ids})")
-  var tires = List<Tire>()
-  for id in ids {
-    one = found.first_where(one => one.id.value == id) else fail error.not_found()
-    confirm_visible(staff, one)
-    tires.push(one)
-  }
-
-  tires
-}
-
-// The SQL already leaves out unmarked tires, but no proof can see that. This fails the request
-// instead of dropping the tire, since a short page would give it away and hide the bug.
-fn confirm_visible(staff: Staff<Text>?, one: Tire) {
-  claim fails == (staff is none and not one.for_partners)
-
-  if staff is none and not one.for_partners {
-    fail error.other("a partner's search found an unmarked tire")
-  }
-}
-
-// A blank filter passes every tire.
-fn matching(searcher: Searcher, filter: Str, sort: Str, among: Among) -> db_query.Query {
-  wanted = if filter.is_blank() { filters.everything() } else { filters.parse(filter) }
-  filter_refusals.refuse_unsound(wanted)
-  rule = match among {
-    :held_or_not => filters.everything()
-    :free => filters.compare("held", :equal, :bool(false))
-  }
-
-  db_query.build("tires", wanted, filters.parse_sort(sort), _ => {
-    db_query.table(access.visible_tires(searcher.staff), filter_fields.all(), rule: rule)
-  })
+  visible.find_each(searcher.staff, edit tx, [id])[0]
 }
