@@ -1,8 +1,8 @@
 // The filters that get 400, because the library would take them and then answer wrongly or slowly.
 import error
 import filters { Comparison, Filter, Operand }
+import ./entered
 import ./filter_fields { date_code_in }
-import ./tire { TireSize }
 
 // Fails at the filter's first mistake. The parser has limited its depth.
 pub fn refuse_unsound(filter: Filter) fails error.Error {
@@ -40,7 +40,7 @@ fn refuse_impossible_size(left: Operand, how: Comparison, right: Operand) {
   if how is not :equal { return }
   other = compared_with("size", left, right) else return
   :value(:text(text)) = other else return
-  if TireSize.read(text) is some(size) and size.ends_with_rim() { return }
+  if entered.could_be_new_size(text) { return }
   fail error.bad_request(
     "Give a size that ends with its rim, such as 225/45R17. To search by load index, use load_index.",
     code: "bad_size",

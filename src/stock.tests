@@ -94,6 +94,15 @@ test "each of a tire's six fields is needed, and none can be set to null" {
   })
 }
 
+test "a new tire is refused for a value that can't be read, then for its rim, and then for its date" {
+  with_server(() => {
+    dealer = logged_in("dealer")
+    mistaken = NewTire { size: "225/45", date_code: "0199" }
+    expect post_tire(dealer, NewTire { ..mistaken, rack: "" }).text_at("field") == "rack"
+    expect post_tire(dealer, mistaken).text_at("field") == "size"
+  })
+}
+
 test "only the dealer marks a tire for partners" {
   with_server(() => {
     dealer = logged_in("dealer")
@@ -680,5 +689,8 @@ test "a held tire keeps the brand that was saved earlier, and can still be moved
       moved = dealer.patch("/tires/{held}", sent_back)
       expect moved.text_at("brand") == brand and moved.text_at("rack") == "C3"
     }
+
+    padded = json.encode(NewTire { brand: " {pasted_labels[0]} " })
+    expect dealer.patch("/tires/1", padded).text_at("brand") == pasted_labels[0]
   })
 }

@@ -1,8 +1,8 @@
-// A tire, and the values that describe one.
+// A tire, and the values that describe one. These types take whatever any build has saved.
+// entered.stet has the stricter rules for what a client may enter today.
 import json { Json }
 import sql { Row }
 import time
-import unicode
 import server/row_ids { Id }
 import ./access { Tires }
 
@@ -20,25 +20,6 @@ pub data Tire is Json, Row {
 
 pub type Label = Text
   where not it.is_blank() and it.char_count() <= 100, "must have 1 to 100 characters"
-
-// A brand or a rack as it's entered. It's saved in one form, so that those which look alike match.
-// Read a saved one as a Label, since it may be from before this rule.
-pub type EnteredLabel { pub readonly typed: Text, pub readonly tidy: Label }
-
-pub EnteredLabel is Shown {
-  fn text(self) -> Text { @typed }
-}
-
-pub EnteredLabel is FromText {
-  misfit = "must have 1 to 100 characters"
-
-  fn read(text: Str) -> EnteredLabel? {
-    // These go first, since one may be between two spaces, or between a letter and its accent.
-    visible = unicode.split_where(text, unicode.is_default_ignorable).join("")
-    tidy = try Label.of(unicode.nfc(unicode.words(visible).join(" ")))
-    EnteredLabel { typed: unicode.trim(text), tidy }
-  }
-}
 
 pub type Millimetres = Decimal(1)
 
@@ -58,12 +39,8 @@ pub TireSize is Shown {
   fn text(self) -> Text { @spelling }
 }
 
-pub const size_advice: Literal =
-  "must be a tire size such as 225/45R17, ending with its rim. The load index goes in its own field"
-
-// This takes a size with no rim, since tires that were saved with one still have to be read.
 pub TireSize is FromText {
-  misfit = size_advice
+  misfit = "must be up to 32 letters, digits, slashes, points and hyphens, and have a digit"
 
   fn read(text: Str) -> TireSize? {
     spelling = standard_spelling(text)
@@ -75,22 +52,6 @@ pub TireSize is FromText {
 }
 
 pub fn standard_spelling(size: Str) -> Text { size.replace(" ", "").upper_ascii() }
-
-// A rim is like R17, -16, R22.5 or R14C. What's before it has a digit, and no hyphen.
-pub fn TireSize.ends_with_rim(self) -> Bool {
-  rest = @spelling.strip_suffix("C") else @spelling.trim_suffix("LT")
-  at = rest.bytes.find_last_where(byte => byte is 'R' | 'D' | 'B' | '-') else return false
-  before = rest.bytes[..at]
-  (whole, tenths) = rest.bytes[at + 1..].cut('.')
-  are_digits(whole, most: 3)
-    and are_digits(tenths else "0", most: 1)
-    and before.any(byte => byte.is_digit())
-    and not before.has('-')
-}
-
-fn are_digits(text: [u8], most: Int) -> Bool {
-  1 <= text.size <= most and text.all(byte => byte.is_digit())
-}
 
 pub type Week = Int where 1 <= it <= 53
 pub type Year = Int where 2000 <= it <= 2099
