@@ -6,21 +6,15 @@ from concurrent.futures import ThreadPoolExecutor
 from contextlib import ExitStack, closing
 from urllib.parse import quote_plus
 
-from served import PASSWORD, begin, call, log_in, running
+from served import PASSWORD, TIRE, begin, call, log_in, new_shop, running
 
 STOCK = range(1, 601)
-TIRE = {"size": "225/45R17", "brand": "Nokian", "tread_mm": 6, "load_index": 94, "date_code": "2324", "rack": "A1"}
 MOST_TERMS = 490  # The limit is 500, and a proposal's own order counts toward it.
 A_FEW_SECONDS = 3
 
 
 def address(path, wanted):
     return f"{path}?filter={quote_plus(wanted, safe='()')}"
-
-
-def new_shop(name):
-    shop = call(dealer, "POST", "/partners", {"name": name}, status=201)["id"]
-    return call(dealer, "POST", f"/partners/{shop}/keys", {"label": "till", "password": PASSWORD}, status=201)["key"]
 
 
 def held_may_be_named_many_times():
@@ -78,7 +72,7 @@ def slow_filters_keep_nobody_else_waiting():
     slow = " or ".join([f"brand like '%{'a' * 35}b'"] * MOST_TERMS + ["id = 0"])
     assert call(north, "GET", address("/tires", slow))["items"] == []
 
-    south = new_shop("South")
+    _, south = new_shop(dealer, "South")
     floods = [(north, "/tires"), (north, "/proposals/axles"), (north, "/proposals/cars"), (dealer, "/tires")]
     for tire_id, (sender, path) in enumerate(floods, 10):
         with ExitStack() as flood:
@@ -95,7 +89,8 @@ def slow_filters_keep_nobody_else_waiting():
 with running():
     dealer = log_in("dealer")
     call(dealer, "POST", "/staff", {"name": "clerk", "password": PASSWORD}, status=201)
-    clerk, north = log_in("clerk"), new_shop("North")
+    clerk = log_in("clerk")
+    _, north = new_shop(dealer, "North")
     for tire_id in STOCK:
         call(clerk, "POST", "/tires", TIRE, status=201)
         call(dealer, "PUT", f"/tires/{tire_id}/for-partners", {"for_partners": True})

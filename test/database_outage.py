@@ -8,10 +8,10 @@ from concurrent.futures import ThreadPoolExecutor
 from contextlib import ExitStack, closing, contextmanager, suppress
 from urllib.parse import urlsplit
 
-from served import begin, log_in, running, send
+from served import PORT, begin, log_in, running, send
 
 URL = urlsplit(os.environ["DATABASE_URL"])
-RELAY = ("127.0.0.1", int(os.environ["PORT"]) + 1)
+RELAY = ("127.0.0.1", PORT + 1)
 
 
 def in_background(work, *arguments):

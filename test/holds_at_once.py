@@ -1,37 +1,15 @@
 #!/usr/bin/env python3
 """Races callers for the same tires on two copies of the built server, which share one database."""
-import http.client
-import json
-import os
 import random
-import subprocess
 import threading
 import time
 from collections import Counter
 from concurrent.futures import ThreadPoolExecutor
 
-PASSWORD = "the dealer's long password"
-PORTS = [int(os.environ["PORT"]), int(os.environ["PORT"]) + 1]
+from served import PORT, TIRE, call, log_in, new_shop, running, send
+
+PORTS = [PORT, PORT + 1]
 ROUNDS = 25
-TIRE = {"size": "225/45R17", "brand": "Nokian", "tread_mm": 6, "load_index": 94, "date_code": "2324", "rack": "A1"}
-
-
-def send(token, method, path, body=None, port=PORTS[0]):
-    connection = http.client.HTTPConnection("127.0.0.1", port, timeout=120)
-    headers = {"content-type": "application/json"} if body else {}
-    if token:
-        headers["authorization"] = f"Bearer {token}"
-    connection.request(method, path, body and json.dumps(body), headers)
-    reply = connection.getresponse()
-    text = reply.read()
-    connection.close()
-    return reply.status, text
-
-
-def call(*request, status=200):
-    got, text = send(*request)
-    assert got == status, (request[1:], got, text[:200])
-    return text and json.loads(text)
 
 
 def at_once(*requests):
@@ -44,18 +22,6 @@ def at_once(*requests):
 
     with ThreadPoolExecutor(len(requests)) as pool:
         return list(pool.map(one, range(len(requests))))
-
-
-def wait_for(server, port):
-    for _ in range(600):
-        assert server.poll() is None, "the server stopped"
-        try:
-            if send(None, "GET", "/healthz", port=port)[0] == 200:
-                return
-        except OSError:
-            pass
-        time.sleep(0.1)
-    raise AssertionError("the server didn't start")
 
 
 def marked_tires(count):
@@ -71,12 +37,6 @@ def marking(tire, for_partners):
 
 def holding(token, tires):
     return token, "POST", "/holds", {"tires": tires}
-
-
-def new_shop():
-    shop = call(dealer, "POST", "/partners", {"name": "North"}, status=201)["id"]
-    asked = {"label": "till", "password": PASSWORD}
-    return shop, call(dealer, "POST", f"/partners/{shop}/keys", asked, status=201)["key"]
 
 
 def release_all():
@@ -135,29 +95,19 @@ def a_hold_races_a_change(key):
 
 
 def check():
-    _, key = new_shop()
+    _, key = new_shop(dealer, "North")
     for race in [one_caller_gets_a_set, a_shop_gets_twelve, staff_get_every_free_set, a_hold_ends_once, a_hold_races_a_change]:
         began = time.monotonic()
         for _ in range(ROUNDS):
             race(key)
         print(f"{race.__name__}: {time.monotonic() - began:.2f} s")
 
-    shop, key = new_shop()
+    shop, key = new_shop(dealer, "North")
     statuses = at_once((dealer, "DELETE", f"/partners/{shop}"), *[holding(key, [tire]) for tire in marked_tires(8)])
     assert statuses[0] == 204 and set(statuses[1:]) <= {201, 401}, statuses
     assert release_all() == []
 
 
-servers = []
-with open("server.log", "w") as log:
-    try:
-        for port in PORTS:
-            settings = {**os.environ, "PORT": str(port), "DEALER_NAME": "dealer", "DEALER_PASSWORD": PASSWORD}
-            servers.append(subprocess.Popen([os.environ["PROGRAM"]], env=settings, stdout=log, stderr=log))
-            wait_for(servers[-1], port)
-        dealer = call(None, "POST", "/login", {"name": "dealer", "password": PASSWORD})["token"]
-        check()
-    finally:
-        for server in servers:
-            server.terminate()
-            server.wait()
+with running(PORTS[0]), running(PORTS[1]):
+    dealer = log_in("dealer")
+    check()

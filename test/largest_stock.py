@@ -1,44 +1,12 @@
 #!/usr/bin/env python3
 """Runs the built server with as many tires as a proposal takes, in the shapes that cost the most."""
-import http.client
-import json
-import os
-import subprocess
-import threading
 import time
 from concurrent.futures import ThreadPoolExecutor
 from urllib.parse import quote
 
+from served import call, log_in, new_shop, running
+
 MOST = 10_000
-PASSWORD = "the dealer's long password"
-local = threading.local()
-
-
-def call(token, method, path, body=None, status=200):
-    if not hasattr(local, "connection"):
-        local.connection = http.client.HTTPConnection("127.0.0.1", os.environ["PORT"], timeout=120)
-    headers = {"content-type": "application/json"} if body else {}
-    if token:
-        headers["authorization"] = f"Bearer {token}"
-    local.connection.request(method, path, body and json.dumps(body), headers)
-    reply = local.connection.getresponse()
-    text = reply.read()
-    assert reply.status == status, (method, path, reply.status, text[:200])
-    return json.loads(text)
-
-
-def wait_for(server):
-    for _ in range(600):
-        assert server.poll() is None, "the server stopped"
-        try:
-            connection = http.client.HTTPConnection("127.0.0.1", os.environ["PORT"], timeout=5)
-            connection.request("GET", "/healthz")
-            if connection.getresponse().status == 200:
-                return
-        except OSError:
-            pass
-        time.sleep(0.1)
-    raise AssertionError("the server didn't start")
 
 
 def add_tires(token, load_index, fields_of):
@@ -81,7 +49,7 @@ def propose(token, kind, load_index, same=""):
 
 
 def check():
-    token = call(None, "POST", "/login", {"name": "dealer", "password": PASSWORD})["token"]
+    token = log_in("dealer")
 
     # With one size nearly every tire is paired, which makes the largest reply.
     add_tires(token, 91, lambda i: {})
@@ -99,9 +67,7 @@ def check():
     assert refusal["code"] == "too_many_tires"
 
     # The 19,996 unmarked tires don't count toward a partner's limit.
-    shop = call(token, "POST", "/partners", {"name": "North"}, status=201)["id"]
-    asked = {"label": "till", "password": PASSWORD}
-    key = call(token, "POST", f"/partners/{shop}/keys", asked, status=201)["key"]
+    _, key = new_shop(token, "North")
     car = call(token, "GET", f"/proposals/cars?limit=1&filter={quote('load_index = 91')}")["sets"][0]
     marked = {tire["id"] for axle in car.values() for tire in axle["tires"]}
     for tire_id in marked:
@@ -146,12 +112,5 @@ def check():
         assert list(pool.map(lambda kind: propose(token, kind, 97, "brand"), ["axles", "cars"])) == [4, 4]
 
 
-settings = {**os.environ, "DEALER_NAME": "dealer", "DEALER_PASSWORD": PASSWORD}
-with open("server.log", "w") as log:
-    server = subprocess.Popen([os.environ["PROGRAM"]], env=settings, stdout=log, stderr=log)
-    try:
-        wait_for(server)
-        check()
-    finally:
-        server.terminate()
-        server.wait()
+with running():
+    check()
