@@ -1,8 +1,10 @@
 import server/scenarios
+import ./plain_filters
 import ./shop {
-  NewTire, found_ids, hire, logged_in, mark, partner_of, propose, search, stock_tire,
+  NewTire, found_ids, hire, logged_in, mark, partner_of, post_tire, propose, search, stock_tire,
   stocked_dealer, with_server,
 }
+import ./sizes { sizes_made_with }
 
 with scenarios
 
@@ -103,6 +105,51 @@ test "a size that's copied from the sidewall is refused, and not reported as out
     }
 
     expect found_ids(search(clerk, `size = "235/40R18"`)) == []
+  })
+}
+
+// Each has SIZE where a size goes. Some would have the same answer whatever that is.
+const filters_by_size: [Str; 9] = [
+  "size = SIZE",
+  "SIZE = size",
+  "size != SIZE",
+  "SIZE != size",
+  "size in (SIZE)",
+  `size not in ("225/45R17", SIZE, "205/55R16")`,
+  "true or size = SIZE",
+  "false and `size` = SIZE",
+  `not (id = 1 and (held or not size in ("225/45R17", SIZE)))`,
+]
+
+fn filter_by_size(form: Size, size: Str) -> Text {
+  filters_by_size[form % filters_by_size.size].replace("SIZE", plain_filters.quoted(size))
+}
+
+test "a filter takes any size that ends with a rim, and none with a slip in any piece" {
+  set_time_limit(5m)
+  slip_at = each([none, some(0), some(1), some(2), some(3)])
+  status = if slip_at is none { 200 } else { 400 }
+  with_server(() => {
+    dealer = logged_in("dealer")
+    for i, size in sizes_made_with(slip_at) {
+      filter = filter_by_size(i, size)
+      expect (filter, search(dealer, filter).status()) == (filter, status)
+    }
+  })
+}
+
+test "a filter takes a text as a size just if a new tire could have it" (stray: Text) {
+  set_time_limit(5m)
+  with_server(() => {
+    dealer = logged_in("dealer")
+    for size in [copy stray, "{stray}225/45R17", "225/45{stray}R17", "225/45R17{stray}"] {
+      status = if post_tire(dealer, NewTire { size }).status() == 201 { 200 } else { 400 }
+      for form in 0..filters_by_size.size {
+        for reply in shop.search_and_proposals(dealer, filter_by_size(form, size)) {
+          expect (form, size, reply.status()) == (form, size, status)
+        }
+      }
+    }
   })
 }
 
