@@ -1,9 +1,7 @@
-import server/db
 import server/scenarios { anonymous }
-import server/test_db
 import ./shop {
-  NewTire, axle_ids, car_ids, found_ids, hire, logged_in, mark, new_partner, partner_of, propose,
-  request_key, search, stock_tire, with_key, with_server,
+  NewTire, axle_ids, car_ids, execute_directly, found_ids, hire, logged_in, mark, new_partner,
+  partner_of, propose, request_key, search, stock_tire, with_key, with_server,
 }
 
 with scenarios
@@ -40,18 +38,15 @@ test "a partner gets the same 404 for an unmarked tire as for one that doesn't e
   })
 }
 
-// Tires 1 to 3 are unmarked, and the 10,000 after them are marked.
-const crowded_stock: [Sql; 2] = [
-  """
-    insert into tire (size, brand, tread_mm, load_index, date_code, rack)
-    select '225/45R17', 'Nokian', 6.5, 94, '2324', 'A1' from generate_series(1, 10003)
-    """,
-  "update tire set for_partners = true where id > 3",
-]
-
 test "only marked tires count toward a partner's 422 for too many" {
   set_time_limit(5m)
-  shop.with_server_after(crowded_stock, () => {
+
+  // Tires 1 to 3 are unmarked, and the 10,000 after them are marked.
+  stock: List<Sql> = [
+    shop.identical_stock(10_003),
+    "update tire set for_partners = true where id > 3",
+  ]
+  shop.with_server_after(stock, () => {
     dealer = logged_in("dealer")
     partner = partner_of(dealer)
     (axles, cars) = ("/proposals/axles?limit=1", "/proposals/cars?limit=1")
@@ -131,19 +126,17 @@ test "a key only searches and holds, and counter staff don't manage partners" {
 type Careless = mark_one | unmark_one | add_marked | renumber_marked | flip_all
 
 // What a route for counter staff might send by mistake. Tire 1 is marked, and tire 2 isn't.
-fn Careless.send(self, tires: sql.Writable<Tires, sql.Everyone>) {
-  db.transaction(tx => {
-    _ = match self {
-      :mark_one => tx.execute("update {tires} set for_partners = true where id = 2")
-      :unmark_one => tx.execute("update {tires} set for_partners = false where id = 1")
-      :add_marked => tx.execute("""
-        insert into {tires} (size, brand, tread_mm, load_index, date_code, rack, for_partners)
-        values ('225/45R17', 'Nokian', 6.5, 94, '2324', 'A1', true)
-        """)
-      :renumber_marked => tx.execute("update {tires} set id = 9 where id = 1")
-      :flip_all => tx.execute("update {tires} set for_partners = not for_partners")
-    }
-  })
+fn Careless.statement(self, tires: sql.Writable<Tires, sql.Everyone>) -> sql.Statement {
+  match self {
+    :mark_one => "update {tires} set for_partners = true where id = 2"
+    :unmark_one => "update {tires} set for_partners = false where id = 1"
+    :add_marked => """
+      insert into {tires} (size, brand, tread_mm, load_index, date_code, rack, for_partners)
+      values ('225/45R17', 'Nokian', 6.5, 94, '2324', 'A1', true)
+      """
+    :renumber_marked => "update {tires} set id = 9 where id = 1"
+    :flip_all => "update {tires} set for_partners = not for_partners"
+  }
 }
 
 test "no statement on the staff's rows can change a mark" {
@@ -153,22 +146,26 @@ test "no statement on the staff's rows can change a mark" {
     _ = mark(dealer, 1)
     before = dealer.get("/tires").body
 
-    with db.Pool = db.new_pool(), db.Db = test_db.of_scene() {
-      http.as_staff(Role.counter.rank, staff => {
-        for careless in Careless.all {
-          expect careless.send(all_tires(staff)) fails error.Error { status: 403, .. }
+    http.as_staff(Role.counter.rank, staff => {
+      for careless in Careless.all {
+        expect execute_directly(careless.statement(all_tires(staff))) fails error.Error {
+          status: 403,
+          ..,
         }
+      }
 
-        for careless in [Careless.mark_one, :add_marked, :flip_all] {
-          expect careless.send(unmarked_tires(staff)) fails error.Error { status: 403, .. }
+      for careless in [Careless.mark_one, :add_marked, :flip_all] {
+        expect execute_directly(careless.statement(unmarked_tires(staff))) fails error.Error {
+          status: 403,
+          ..,
         }
+      }
 
-        // These two find no row, since tire 1 isn't among the unmarked.
-        for careless in [Careless.unmark_one, :renumber_marked] {
-          careless.send(unmarked_tires(staff))
-        }
-      })
-    }
+      // These two find no row, since tire 1 isn't among the unmarked.
+      for careless in [Careless.unmark_one, :renumber_marked] {
+        execute_directly(careless.statement(unmarked_tires(staff)))
+      }
+    })
 
     expect dealer.get("/tires").body == before
   })

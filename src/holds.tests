@@ -1,9 +1,9 @@
 import tasks
 import server/scenarios { Reply, TestClient, anonymous, day, kill, move_clock, start, wait }
-import server/test_db
 import ./shop {
-  NewTire, address_of, found_ids, hire, hold, logged_in, mark, stock_tire, axle_ids, car_ids,
-  propose, search, sell, new_partner, partner_of, request_key, with_key, tire_ids, with_server,
+  NewTire, address_of, at_once, execute_directly, found_ids, hire, hold, logged_in, mark,
+  stock_tire, axle_ids, car_ids, propose, search, sell, new_partner, partner_of, request_key,
+  with_key, tire_ids, with_server,
 }
 
 with scenarios
@@ -232,28 +232,19 @@ test "the database keeps a held tire as it was promised, as from an older copy o
       "update tire set date_code = '2424'",
     ]
 
-    with db.Pool = db.new_pool(), db.Db = test_db.of_scene() {
-      for statement in careless {
-        expect db.execute(statement) fails error.Error { cause: :constraint(_), .. }
-      }
-
-      expect db.execute("delete from tire") fails error.Error { cause: :foreign_key(_), .. }
+    for statement in careless {
+      expect execute_directly(statement) fails error.Error { cause: :constraint(_), .. }
     }
+
+    expect execute_directly("delete from tire") fails error.Error { cause: :foreign_key(_), .. }
 
     expect clerk.get(address_of(placed)).body == placed.body
   })
 }
 
-fn identical_stock(count: Int) -> Sql {
-  """
-    insert into tire (size, brand, tread_mm, load_index, date_code, rack)
-    select '225/45R17', 'Nokian', 6.5, 94, '2324', 'A1' from generate_series(1, {count})
-    """
-}
-
 test "tires that were saved earlier are free, and held ones don't count toward the 10,000" {
   set_time_limit(5m)
-  shop.with_old_data([identical_stock(10_001)], () => {
+  shop.with_old_data([shop.identical_stock(10_001)], () => {
     dealer = logged_in("dealer")
     expect held_ids(dealer) == []
     expect dealer.get("/proposals/axles?limit=1").status() == 422
@@ -438,11 +429,9 @@ test "the database puts no tire in two holds" {
   with_server(() => {
     clerk = set_up().clerk
     for id in [a, b] { _ = hold(clerk, [id]) }
-    with db.Pool = db.new_pool(), db.Db = test_db.of_scene() {
-      expect db.execute("insert into held_tire values ({a}, 2, 1)") fails error.Error {
-        code: "23505",
-        ..,
-      }
+    expect execute_directly("insert into held_tire values ({a}, 2, 1)") fails error.Error {
+      code: "23505",
+      ..,
     }
   })
 }
@@ -450,11 +439,9 @@ test "the database puts no tire in two holds" {
 test "the database leaves no unmarked tire in a shop's hold, as from an older copy of the server" {
   with_server(() => {
     _ = hold(set_up().north, [a, b])
-    with db.Pool = db.new_pool(), db.Db = test_db.of_scene() {
-      expect db.execute("update tire set for_partners = false") fails error.Error {
-        cause: :constraint(_),
-        ..,
-      }
+    expect execute_directly("update tire set for_partners = false") fails error.Error {
+      cause: :constraint(_),
+      ..,
     }
   })
 }
@@ -474,14 +461,6 @@ test "a shop's holds end with the shop, and not with a key" {
 
 // ## Callers who act at once
 // test/holds_at_once.py runs these races on two real copies of the server.
-
-fn at_once(first: concurrent fn() -> Reply, second: concurrent fn() -> Reply) -> List<Int> {
-  simulate(only: [], () => tasks.map_index(2, i => if i == 0 {
-    first().status()
-  } else {
-    second().status()
-  }))
-}
 
 test "of two holds that share a tire, just one is placed" {
   with_server(() => {

@@ -4,9 +4,9 @@ import json
 import sql
 import server/db
 import server/scenarios { Reply, TestClient }
-import server/test_db
 import ./shop {
-  NewTire, axle_ids, found_ids, logged_in, post_tire, propose, search, stock_tire, with_server,
+  NewTire, axle_ids, execute_directly, found_ids, logged_in, post_tire, propose, search, stock_tire,
+  with_server,
 }
 import ./tire { Tire }
 
@@ -259,12 +259,10 @@ test "a brand or a rack could never be just spaces" {
 test "the database refuses a space at an end, as from an older copy of the server" {
   with_server(() => {
     _ = stock_tire(logged_in("dealer"))
-    with db.Pool = db.new_pool(), db.Db = test_db.of_scene() {
-      for (brand, rack) in [(" Nokian", "A1"), ("Nokian", "A1 ")] {
-        expect db.execute("update tire set brand = {brand}, rack = {rack}") fails error.Error {
-          cause: :constraint(_),
-          ..,
-        }
+    for (brand, rack) in [(" Nokian", "A1"), ("Nokian", "A1 ")] {
+      expect execute_directly("update tire set brand = {brand}, rack = {rack}") fails error.Error {
+        cause: :constraint(_),
+        ..,
       }
     }
   })

@@ -1,7 +1,6 @@
-import tasks
 import server/scenarios
 import server/test_db
-import ./shop { hire, logged_in, new_partner, request_key, with_server }
+import ./shop { at_once, hire, logged_in, new_partner, request_key, with_server }
 
 with scenarios
 
@@ -61,14 +60,7 @@ test "no key outlasts its partner, even one that's issued as they're removed" {
     dealer = logged_in("dealer")
     north = new_partner(dealer, "North")
     expect request_key(dealer, north).status() == 201
-    statuses = simulate(only: [], () => tasks.map_index(2, i => {
-      if i == 0 {
-        request_key(dealer, north).status()
-      } else {
-        dealer.delete("/partners/{north}").status()
-      }
-    }))
-
+    statuses = at_once(() => request_key(dealer, north), () => dealer.delete("/partners/{north}"))
     expect statuses == [201, 204] or statuses == [404, 204]
     expect stored_key_count() == 0
   })

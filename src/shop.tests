@@ -2,6 +2,7 @@
 // clock starts on 2027-03-01.
 import json
 import sql
+import tasks
 import server/db { Schema }
 import server/scenarios { Reply, TestClient, anonymous, as_user }
 import server/test_db
@@ -24,6 +25,29 @@ pub fn with_old_data(statements: [Sql], scene: fn()) {
 fn run_server(migrated: [db.Step], statements: [Sql], scene: fn()) {
   settings = ["DEALER_NAME=dealer", "DEALER_PASSWORD={password_of("dealer")}"]
   test_db.run(main.main, migrated, settings: settings, inserts: statements, scene)
+}
+
+// Adds this many unmarked tires, which all match.
+pub fn identical_stock(count: Int) -> Sql {
+  """
+    insert into tire (size, brand, tread_mm, load_index, date_code, rack)
+    select '225/45R17', 'Nokian', 6.5, 94, '2324', 'A1' from generate_series(1, {count})
+    """
+}
+
+// Goes straight to the running scene's database, behind the server's back.
+pub fn execute_directly(statement: sql.Statement) {
+  with db.Pool = db.new_pool(), db.Db = test_db.of_scene() { _ = db.execute(statement) }
+}
+
+// Sends two requests at the same time, and returns their statuses. The test runs again for other
+// orders of the server's tasks.
+pub fn at_once(first: concurrent fn() -> Reply, second: concurrent fn() -> Reply) -> List<Int> {
+  simulate(only: [], () => tasks.map_index(2, i => if i == 0 {
+    first().status()
+  } else {
+    second().status()
+  }))
 }
 
 pub fn password_of(name: Str) -> Text { "{name} has a long password" }

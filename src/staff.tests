@@ -3,7 +3,6 @@ import tasks
 import server/scenarios {
   Reply, TestClient, anonymous, as_user, becomes_true, checkpoint, start, start_command,
 }
-import server/test_db
 import ./shop {
   hire, logged_in, login_body, mark, partner_of, password_of, stock_tire, with_server,
 }
@@ -177,9 +176,7 @@ test "a start that's cut short never leaves two dealers, or none" {
 
 // This is done behind the library's back, so it ends no session.
 fn set_all_disabled(disabled: Bool) {
-  with db.Pool = db.new_pool(), db.Db = test_db.of_scene() {
-    db.transaction(tx => { _ = tx.execute("update st_member set disabled = {disabled}") })
-  }
+  shop.execute_directly("update st_member set disabled = {disabled}")
 }
 
 test "a session that was shut out in the database doesn't come back with its account" {

@@ -1,6 +1,5 @@
-import tasks
 import server/scenarios { kill, start }
-import ./shop { NewTire, hire, logged_in, mark, post_tire, stock_tire, with_server }
+import ./shop { NewTire, at_once, hire, logged_in, mark, post_tire, stock_tire, with_server }
 
 with scenarios
 
@@ -120,16 +119,8 @@ test "a correction doesn't bring back a mark that the dealer takes off meanwhile
     dealer = logged_in("dealer")
     (ann, id) = (hire(dealer, "ann"), stock_tire(dealer))
     _ = mark(dealer, id)
-    statuses = simulate(only: [], () => tasks.map_index(2, i => {
-      reply = if i == 0 {
-        ann.patch("/tires/{id}", `{"rack":"B2"}`)
-      } else {
-        mark(dealer, id, false)
-      }
-
-      reply.status()
-    }))
-
+    statuses =
+      at_once(() => ann.patch("/tires/{id}", `{"rack":"B2"}`), () => mark(dealer, id, false))
     expect statuses == [200, 200]
     saved = dealer.get("/tires/{id}")
     expect saved.text_at("rack") == "B2" and saved.json_at("for_partners") == "false"
@@ -139,8 +130,8 @@ test "a correction doesn't bring back a mark that the dealer takes off meanwhile
 test "when two people sell a tire at once, only one succeeds" {
   with_server(() => {
     dealer = logged_in("dealer")
-    (sellers, id) = ([hire(dealer, "ann"), hire(dealer, "bo")], stock_tire(dealer))
-    statuses = tasks.map_index(2, i => sellers[i].delete("/tires/{id}").status())
+    (ann, bo, id) = (hire(dealer, "ann"), hire(dealer, "bo"), stock_tire(dealer))
+    statuses = at_once(() => ann.delete("/tires/{id}"), () => bo.delete("/tires/{id}"))
     expect statuses.sorted() == [204, 404]
   })
 }
@@ -148,8 +139,13 @@ test "when two people sell a tire at once, only one succeeds" {
 test "two corrections at once are both kept" {
   with_server(() => {
     dealer = logged_in("dealer")
-    (id, patches) = (stock_tire(dealer), [`{"rack":"B2"}`, `{"tread_mm":4}`])
-    expect tasks.map_index(2, i => dealer.patch("/tires/{id}", patches[i]).status()) == [200, 200]
+    id = stock_tire(dealer)
+    statuses = at_once(
+      () => dealer.patch("/tires/{id}", `{"rack":"B2"}`),
+      () => dealer.patch("/tires/{id}", `{"tread_mm":4}`),
+    )
+
+    expect statuses == [200, 200]
     saved = dealer.get("/tires/{id}")
     expect saved.text_at("rack") == "B2" and saved.json_at("tread_mm") == "4.0"
   })
