@@ -1,7 +1,7 @@
 import server/scenarios { anonymous }
 import ./shop {
-  NewTire, axle_ids, car_ids, execute_directly, found_ids, hire, logged_in, mark, new_partner,
-  partner_of, propose, request_key, search, stock_tire, with_key, with_server,
+  axle_ids, car_ids, execute_directly, found_ids, hire, logged_in, mark, new_partner, partner_of,
+  propose, request_key, search, stock_tire, with_key, with_server,
 }
 
 with scenarios

@@ -8,7 +8,8 @@ import ./shop {
 
 with scenarios
 
-// The ticket's six tires. All but F are marked.
+// The ids of the tires that `set_up` adds. Any two make an axle, except that e is too worn for any
+// other. All but f are marked.
 const a = 1
 const b = 2
 const c = 3

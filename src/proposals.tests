@@ -1,7 +1,7 @@
 import server/scenarios { Reply, TestClient, anonymous }
 import ./shop {
   NewTire, axle_ids, car_ids, dealer_with, hire, hold, logged_in, mark, partner_of, propose,
-  stock_tire, with_server,
+  with_server,
 }
 
 with scenarios
@@ -141,14 +141,15 @@ fn tire_of(size: Str, brand: Str, tread_mm: shop.Hundredths, load_index: Int) ->
   NewTire { size, brand, tread_mm, load_index }
 }
 
-// The ids of the ticket's axles.
-const ab = (1, 2)
-const cd = (3, 4)
-const ef = (5, 6)
-const gh = (7, 8)
-const jk = (9, 10)
+// The ids of the axles in the stock below, closest in wear first.
+const michelins = (1, 2)
+const mixed_loads = (3, 4)
+const mixed_brands = (5, 6)
+const nokians = (7, 8)
+const pirellis = (9, 10)
 
-test "the ticket's seven cases for `same`, in order" {
+// All but tire 3 are marked.
+fn with_mixed_stock(scene: fn(TestClient)) {
   with_server(() => {
     dealer = dealer_with([
       tire_of("225/45R17", "Michelin", 8.0, 94),
@@ -164,57 +165,75 @@ test "the ticket's seven cases for `same`, in order" {
     ])
 
     for id in 1..=10 {
-      if id != cd.0 { _ = mark(dealer, id) }
+      if id != 3 { _ = mark(dealer, id) }
     }
 
-    (clerk, north) = (hire(dealer, "clerk"), partner_of(dealer))
+    scene(hire(dealer, "clerk"))
+  })
+}
 
-    // 1
-    expect axle_ids(clerk.get("/proposals/axles")) == [ab, cd, ef, gh, jk]
-    expect car_ids(clerk.get("/proposals/cars")) == [(cd, ab), (jk, gh)]
+test "without `same`, or with an empty one, a set may mix brands and load indexes" {
+  with_mixed_stock(clerk => {
+    expect axle_ids(clerk.get("/proposals/axles"))
+      == [michelins, mixed_loads, mixed_brands, nokians, pirellis]
+    expect car_ids(clerk.get("/proposals/cars")) == [(mixed_loads, michelins), (pirellis, nokians)]
     for kind in ["axles", "cars"] {
       expect propose(clerk, kind, same: "").body == clerk.get("/proposals/{kind}").body
     }
+  })
+}
 
-    // 2
+test "with `same=brand` each set is of one brand, whatever its case" {
+  with_mixed_stock(clerk => {
     by_brand = propose(clerk, "axles", same: "brand")
-    expect axle_ids(by_brand) == [ab, cd, gh, jk]
+    expect axle_ids(by_brand) == [michelins, mixed_loads, nokians, pirellis]
     expect by_brand.text_at("sets.0.tires.1.brand") == "MICHELIN"
-    expect car_ids(propose(clerk, "cars", same: "brand")) == [(cd, ab)]
+    expect car_ids(propose(clerk, "cars", same: "brand")) == [(mixed_loads, michelins)]
+  })
+}
 
-    // 3
-    expect axle_ids(propose(clerk, "axles", same: "load_index")) == [ab, ef, gh, jk]
-    expect car_ids(propose(clerk, "cars", same: "load_index")) == [(jk, gh)]
+test "with `same=load_index` each set is of one load index" {
+  with_mixed_stock(clerk => {
+    expect axle_ids(propose(clerk, "axles", same: "load_index"))
+      == [michelins, mixed_brands, nokians, pirellis]
+    expect car_ids(propose(clerk, "cars", same: "load_index")) == [(pirellis, nokians)]
+  })
+}
 
-    // 4
+test "`same` may ask for both, in either order" {
+  with_mixed_stock(clerk => {
     for both in ["brand,load_index", "load_index,brand"] {
-      expect axle_ids(clerk.get("/proposals/axles?same={both}")) == [ab, gh, jk]
+      expect axle_ids(clerk.get("/proposals/axles?same={both}")) == [michelins, nokians, pirellis]
       cars = propose(clerk, "cars", same: both)
       expect cars.status() == 200 and cars.body == `{"sets":[]}`
     }
+  })
+}
 
-    // 5
-    expect axle_ids(clerk.get("/proposals/axles?same=brand&limit=2")) == [ab, cd]
-    expect axle_ids(propose(clerk, "axles", "tread_mm < 6.5", same: "brand")) == [gh, jk]
-    expect axle_ids(propose(north, "axles", same: "brand")) == [ab, gh, jk]
+test "a proposal with `same` still keeps to its limit, its filter and a partner's tires" {
+  with_mixed_stock(clerk => {
+    expect axle_ids(clerk.get("/proposals/axles?same=brand&limit=2")) == [michelins, mixed_loads]
+    expect axle_ids(propose(clerk, "axles", "tread_mm < 6.5", same: "brand")) == [nokians, pirellis]
+
+    north = partner_of(logged_in("dealer"))
+    expect axle_ids(propose(north, "axles", same: "brand")) == [michelins, nokians, pirellis]
     expect car_ids(propose(north, "cars", same: "brand")).is_empty()
+  })
+}
 
-    // 6
-    for kind in ["axles", "cars"] {
-      for value in ["rack", "size", "Brand", "brand,", "brand,brand", "brand, load_index"] {
-        expect_same_refused(propose(clerk, kind, same: value))
-      }
-
-      expect_same_refused(clerk.get("/proposals/{kind}?same=brand&same=load_index"))
-    }
-
-    for path in ["/tires", "/holds"] { expect_same_refused(clerk.get("{path}?same=brand")) }
-
-    // 7
-    expect hold(north, [ef.0, ef.1]).status() == 201
-    expect hold(clerk, [ab.0, ab.1]).status() == 201
-    expect axle_ids(propose(clerk, "axles", same: "brand")) == [cd, gh, jk]
+test "a mixed set can be held, and a proposal with `same` has no held tire" {
+  with_mixed_stock(clerk => {
+    north = partner_of(logged_in("dealer"))
+    expect hold(north, [mixed_brands.0, mixed_brands.1]).status() == 201
+    expect hold(clerk, [michelins.0, michelins.1]).status() == 201
+    expect axle_ids(propose(clerk, "axles", same: "brand")) == [mixed_loads, nokians, pirellis]
     expect car_ids(propose(clerk, "cars", same: "brand")).is_empty()
+  })
+}
+
+test "only a proposal takes `same`" {
+  with_mixed_stock(clerk => {
+    for path in ["/tires", "/holds"] { expect_same_refused(clerk.get("{path}?same=brand")) }
   })
 }
 
@@ -226,12 +245,13 @@ test "`same` takes nothing but its exact values, and only once" {
   with_server(() => {
     dealer = logged_in("dealer")
     values: List<Text> = [
+      "rack", "size", "Brand", "brand%2C", "brand%2Cbrand", "brand%2C%20load_index",
       ",", ",brand", "brand,,load_index", "brand,load_index,", "brand,load_index,brand", "+", "%20",
       "+brand", "brand%20", "brand%0A", "brand%00", "%FF", "LOAD_INDEX", "brand;load_index", "null",
-      "brand&same=brand", "brand&same=", "&same=brand", "&same=",
+      "brand&same=brand", "brand&same=load_index", "brand&same=", "&same=brand", "&same=",
     ]
 
-    for client in [dealer, partner_of(dealer)] {
+    for client in [dealer, hire(dealer, "clerk"), partner_of(dealer)] {
       for kind in ["axles", "cars"] {
         for value in values {
           expect_same_refused(client.get("/proposals/{kind}?same={value}"))
