@@ -54,30 +54,43 @@ fn shop_of(device: Str) -> Int {
   device.trim_prefix("partner-").to_int() else fail error.other("a key belongs to no shop")
 }
 
-// Whoever may have holds: staff, or the shop whose key this is.
-pub check Holder { pub readonly staff: Staff<Text>?, pub readonly shop: Int? }
+pub type Party = staff(Staff<Text>) | shop(Int)
+
+// Whoever may have holds: staff, or the shop whose key this is. Only this module can make one, so
+// no route can pose as another shop.
+pub check Holder { pub readonly party: Party }
 
 // For a route that reads. The library can't look up a key inside a snapshot, so call this first.
 pub fn Holder.reading(searcher: Searcher) -> Holder {
   claim if succeeds { result.stands_for(searcher) }
 
   if searcher.staff is some(staff) { return Holder.of_staff(staff) }
-  Holder { staff: none, shop: shop_of(api_keys_sql.device_of(searcher.caller)) }
+  Holder { party: :shop(shop_of(api_keys_sql.device_of(searcher.caller))) }
 }
 
 pub fn Holder.writing(searcher: Searcher, edit tx: Tx) -> Holder {
   claim if succeeds { result.stands_for(searcher) }
 
   if searcher.staff is some(staff) { return Holder.of_staff(staff) }
-  Holder { staff: none, shop: shop_of(api_keys_sql.lock_device(edit tx, searcher.caller)) }
+  Holder { party: :shop(shop_of(api_keys_sql.lock_device(edit tx, searcher.caller))) }
 }
 
-// Only staff have no shop, and so get everyone's holds.
+// Whoever isn't staff is a shop, and so gets only its own holds.
 pub spec fn Holder.stands_for(self, searcher: Searcher) -> Bool {
-  (@staff is none) == (searcher.staff is none) and (@shop is none) == (searcher.staff is not none)
+  (@party is :shop(_)) == (searcher.staff is none)
 }
 
-pub fn Holder.of_staff(staff: Staff<Text>) -> Holder { Holder { staff, shop: none } }
+pub fn Holder.of_staff(staff: Staff<Text>) -> Holder { Holder { party: :staff(staff) } }
+
+// This says which tires they may see, as a searcher's `staff` does.
+pub fn Holder.staff(self) -> Staff<Text>? {
+  if @party is :staff(staff) { staff } else { none }
+}
+
+// What their holds have in that column.
+pub fn Holder.partner_id(self) -> Int? {
+  if @party is :shop(shop) { shop } else { none }
+}
 
 // A partner's key gets 401 from any route that doesn't have these options.
 pub const open_to_partners = http.Options { caller_kinds: ["_", "device"] }
@@ -162,7 +175,7 @@ pub Holds is row_ids.Table {
 // Staff have every live hold. A shop has only its own, and can't add one for anyone else.
 pub fn holds(holder: Holder) -> sql.Writable<Holds, sql.Everyone> {
   live = Holds.whole().shared()
-  if holder.shop is some(shop) { live.restrict_to("partner_id = {shop}") } else { live }
+  if holder.party is :shop(shop) { live.restrict_to("partner_id = {shop}") } else { live }
 }
 
 pub data HoldRow is sql.Row {

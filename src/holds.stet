@@ -55,13 +55,13 @@ fn place_hold(searcher: Searcher, edit tx: Tx, new: NewHold) -> Created<Hold> {
   }
 
   holder = Holder.writing(searcher, edit tx)
-  tires = visible.find_each(holder.staff, edit tx, new.tires)
+  tires = visible.find_each(holder.staff(), edit tx, new.tires)
   if not car.is_good_set(tires) {
     fail error.new(422, "Those tires aren't a good axle or car.", code: "not_a_set")
   }
 
-  make_sure_free(edit tx, new.tires)
-  if holder.shop is not none and count_held(holder, edit tx) + tires.size > max_held_by_shop {
+  clear_expired_and_refuse_held(edit tx, new.tires)
+  if holder.party is :shop(_) and count_held(holder, edit tx) + tires.size > max_held_by_shop {
     fail error.conflict(
       "A shop can't have over {max_held_by_shop} tires held.",
       code: "too_many_held",
@@ -70,7 +70,7 @@ fn place_hold(searcher: Searcher, edit tx: Tx, new: NewHold) -> Created<Hold> {
 
   id = row.required(tx.execute_one<Id<Holds>>("""
     insert into {access.holds(holder)} (partner_id, note, expires_at)
-    values ({holder.shop}, {new.note}, now() + {Duration.from_seconds(new.seconds)}) returning id
+    values ({holder.partner_id()}, {new.note}, now() + {Duration.from_seconds(new.seconds)}) returning id
     """))
 
   // Two callers who want the same tires take them in the same order, and so can't deadlock.
@@ -88,8 +88,10 @@ fn count_held(holder: Holder, edit tx: Tx) -> Int {
     """))
 }
 
-// Fails with 409 if one of the tires is held.
-pub fn make_sure_free(edit tx: Tx, tire_ids: [Int]) {
+// Deletes these tires' expired holds, and then fails with 409 if one of them is still held. Call it
+// before a tire is held, changed or removed, since the database refuses those for any hold's rows,
+// even an expired one's.
+pub fn clear_expired_and_refuse_held(edit tx: Tx, tire_ids: [Int]) {
   clear_expired(edit tx, tire_ids)
   held = tx.one<Int>("""
     select tire_id from {access.held_tires()} where tire_id in ({tire_ids}) order by tire_id limit 1
@@ -133,18 +135,18 @@ fn find_hold(holder: Holder, edit tx: Tx, id: Int) -> Hold {
 }
 
 fn with_tires(holder: Holder, edit tx: Tx, found: [HoldRow]) -> List<Hold> {
-  claim if succeeds and holder.shop is not none {
-    every one in found { one.partner_id == holder.shop }
+  claim if succeeds and holder.party is :shop(shop) {
+    every one in found { one.partner_id == shop }
   }
 
-  claim if succeeds and holder.staff is none {
+  claim if succeeds and holder.party is :shop(_) {
     every shown in result {
       every one in shown.tires { one.for_partners }
     }
   }
 
   // The SQL already leaves out other shops' holds, but no proof can see that.
-  if holder.shop is not none and found.any(one => one.partner_id != holder.shop) {
+  if holder.party is :shop(shop) and found.any(one => one.partner_id != shop) {
     fail error.other("a shop's search found someone else's hold")
   }
 
@@ -152,7 +154,7 @@ fn with_tires(holder: Holder, edit tx: Tx, found: [HoldRow]) -> List<Hold> {
     select * from {access.held_tires()} where hold_id = any({found.map(one => one.id)}) order by place
     """)
 
-  tires = visible.find_each(holder.staff, edit tx, places.map(one => one.tire_id))
+  tires = visible.find_each(holder.staff(), edit tx, places.map(one => one.tire_id))
   found.map(one => Hold {
     id: one.id,
     tires: tires_in(one.id, places, tires),

@@ -103,7 +103,10 @@ fn as_holds_allow(edit tx: Tx, before: Tire, sent: Correction, take wanted: Tire
   }
 
   is_only_moved = wanted == Tire { ..before, rack: wanted.rack }
-  if not is_only_moved { holds.make_sure_free(edit tx, [before.id.value]) }
+  if not is_only_moved {
+    holds.clear_expired_and_refuse_held(edit tx, [before.id.value])
+  }
+
   wanted
 }
 
@@ -111,7 +114,7 @@ fn as_holds_allow(edit tx: Tx, before: Tire, sent: Correction, take wanted: Tire
 
 // If two people sell one tire, the second gets 404.
 fn remove_tire(staff: Staff<Text>, edit tx: Tx, id: Int) {
-  holds.make_sure_free(edit tx, [id])
+  holds.clear_expired_and_refuse_held(edit tx, [id])
   tx.must_change("delete from {access.all_tires(staff)} where id = {id}")
 }
 
