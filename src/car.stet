@@ -87,6 +87,8 @@ pub fn match_cars(stock: [Tire], same: Same) -> List<Car> {
 
   var cars = joined.cars + split
   spec unsorted = cars
+
+  // The front axle is enough, since `Car` claims that the most worn tire is there.
   cars.sort_by(car => (car.gaps(), -least_tread(car.front).units))
   proof closest_come_first(unsorted, cars, stock, same)
   cars
@@ -129,7 +131,7 @@ spec fn could_propose(a: Tire, b: Tire, c: Tire, d: Tire, same: Same) -> Bool {
   could_be_car(a, b, c, d) and same.allows(a, b) and same.allows(c, d) and same.allows(a, c)
 }
 
-spec fn could_be_car(a: Tire, b: Tire, c: Tire, d: Tire) -> Bool {
+pub spec fn could_be_car(a: Tire, b: Tire, c: Tire, d: Tire) -> Bool {
   a != b
     and a != c
     and a != d
@@ -139,26 +141,6 @@ spec fn could_be_car(a: Tire, b: Tire, c: Tire, d: Tire) -> Bool {
     and a.size == c.size
     and can_share_axle(a, b)
     and can_share_axle(c, d)
-}
-
-// Whether these can be held together: a single tire, an axle, or a car with its front pair first.
-pub fn is_good_set(tires: [Tire]) -> Bool {
-  claim if tires.size == 1 { result }
-  claim if tires.size == 2 { result == can_share_axle(tires[0], tires[1]) }
-  claim if tires.size == 4 and tires.all_distinct(one => one.id) {
-    result == could_be_car(tires[0], tires[1], tires[2], tires[3])
-  }
-
-  claim if result {
-    (tires.size is 1 | 2 | 4) and every one in tires { one.size == tires[0].size }
-  }
-
-  match tires {
-    [_] => true
-    [a, b] => can_share_axle(a, b)
-    [a, b, c, d] => can_share_axle(a, b) and can_share_axle(c, d) and a.size == c.size
-    else => false
-  }
 }
 
 data Joined { cars: List<Car>, lone_axles: List<Axle> }

@@ -9,6 +9,7 @@ import server/row
 import server/row_ids { Id }
 import server/verbs { Verbs }
 import ./access { Dealer, HoldRow, Holder, Holds, Searcher }
+import ./axle { can_share_axle }
 import ./car
 import ./query
 import ./tire { Tire }
@@ -50,13 +51,13 @@ fn place_hold(searcher: Searcher, edit tx: Tx, new: NewHold) -> Created<Hold> {
   // It only holds a good set, of tires that this caller was allowed to find.
   claim if succeeds {
     any visible.find_each(staff, _, ids) returned found {
-      (staff is none) == (searcher.staff is none) and ids == new.tires and car.is_good_set(found)
+      (staff is none) == (searcher.staff is none) and ids == new.tires and is_good_set(found)
     }
   }
 
   holder = Holder.writing(searcher, edit tx)
   tires = visible.find_each(holder.staff(), edit tx, new.tires)
-  if not car.is_good_set(tires) {
+  if not is_good_set(tires) {
     fail error.new(422, "Those tires aren't a good axle or car.", code: "not_a_set")
   }
 
@@ -80,6 +81,26 @@ fn place_hold(searcher: Searcher, edit tx: Tx, new: NewHold) -> Created<Hold> {
 
   _ = tx.insert_all(access.held_tires(), places.sorted_by(one => one.tire_id))
   Created(find_hold(holder, edit tx, id.value))
+}
+
+// Whether these can be held together: a single tire, an axle, or a car with its front pair first.
+fn is_good_set(tires: [Tire]) -> Bool {
+  claim if tires.size == 1 { result }
+  claim if tires.size == 2 { result == can_share_axle(tires[0], tires[1]) }
+  claim if tires.size == 4 and tires.all_distinct(one => one.id) {
+    result == car.could_be_car(tires[0], tires[1], tires[2], tires[3])
+  }
+
+  claim if result {
+    (tires.size is 1 | 2 | 4) and every one in tires { one.size == tires[0].size }
+  }
+
+  match tires {
+    [_] => true
+    [a, b] => can_share_axle(a, b)
+    [a, b, c, d] => can_share_axle(a, b) and can_share_axle(c, d) and a.size == c.size
+    else => false
+  }
 }
 
 fn count_held(holder: Holder, edit tx: Tx) -> Int {
