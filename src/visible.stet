@@ -2,6 +2,7 @@
 // dealer has marked.
 import error
 import filters
+import sql
 import server/db { Page, PageRequest, Tx }
 import server/db_query
 import server/http { Staff }
@@ -32,7 +33,9 @@ pub fn find_each(staff: Staff<Text>?, edit tx: Tx, ids: [Int]) -> List<Tire> {
     every one in result { one.for_partners }
   }
 
-  found = tx.all<Tire>("select * from {access.visible_tires(staff)} where id = any({ids})")
+  // Postgres may plan `any` again for each call, which would slow the lookup of a single tire.
+  is_wanted: sql.Fragment<Tire> = if ids is [id] { "id = {id}" } else { "id = any({ids})" }
+  found = tx.all<Tire>("select * from {access.visible_tires(staff)} where {is_wanted}")
   var tires = List<Tire>()
   for id in ids {
     one = found.first_where(one => one.id.value == id) else fail error.not_found()
